@@ -1,0 +1,112 @@
+// Reads a column's cells as exact numbers. Floats won't do, since rounding would make different
+// values repeat, and could push a value over an outlier's fence.
+import big { Integer }
+import decimal
+import unicode
+
+// A column is held as whole multiples of its finest digit, so a cell such as 1e999999999 would fill
+// the memory. This is well beyond any float that a program prints.
+pub const max_places = 1000
+
+pub table DecimalMark | symbol: Str | grouping: Str {
+  point               | "."         | ","
+  comma               | ","         | "."
+}
+
+// The number `digits` × 10^`exponent`. Zero has no digits.
+data Number { is_negative: Bool, digits: Text, exponent: Int }
+
+// The cell at this position has a digit that's more than `max_places` from the decimal mark.
+pub data OutOfRange { at: Size }
+
+// A column's numbers, each a whole count of 10^-`places`. A cell with no number is none.
+pub data Series { values: List<Integer?>, places: Size, mark: DecimalMark }
+
+const words_for_nothing: List<Text> = [
+  "", "-", "--", "–", "—", "?", ".", "na", "n/a", "#n/a", "nan", "null", "none", "nil",
+]
+
+// Whether the cell is empty, or is one of the usual ways to say so.
+pub fn is_blank(cell: Str) -> Bool { words_for_nothing.has(cell.lower_ascii()) }
+
+// Whether the cell is a number with either decimal mark.
+pub fn is_number(cell: Str) -> Bool { DecimalMark.all.any(mark => parse(cell, mark) is not none) }
+
+// Uses the decimal mark that makes numbers of more cells, or `likely_mark` if they tie.
+pub fn read_series(cells: [Text], likely_mark: DecimalMark) -> Series {
+  claim if succeeds { result.values.size == cells.size }
+
+  with_point = cells.count(cell => parse(cell, :point) is not none)
+  with_comma = cells.count(cell => parse(cell, :comma) is not none)
+  mark: DecimalMark = if with_point > with_comma {
+    :point
+  } else if with_comma > with_point {
+    :comma
+  } else {
+    likely_mark
+  }
+
+  parsed = cells.map(cell => parse(cell, mark))
+  var places: Size = 0
+  for at, cell in parsed {
+    some(number) = cell else continue
+    if number.exponent < -max_places or number.exponent + number.digits.size > max_places {
+      fail OutOfRange { at }
+    }
+
+    places = max(places, -number.exponent)
+  }
+
+  Series { values: parsed.map(cell => cell.map(number => number.in_units(places))), places, mark }
+}
+
+fn Number.in_units(self, places: Size) -> Integer {
+  zeros = "0".repeat(@exponent + places)
+  size = Integer.parse_decimal("0{@digits}{zeros}") else panic("the range was checked")
+  if @is_negative { size.neg() } else { size }
+}
+
+// Accepts what spreadsheets export, such as -1.5e3, $1,200.50, 12 % and (40) for a loss.
+fn parse(cell: Str, mark: DecimalMark) -> Number? {
+  bracketed = cell.strip_prefix("(")?.strip_suffix(")")
+  text = (bracketed else cell).replace("−", "-")
+
+  // A sign may come before a currency symbol, as in -$5.
+  (sign, unsigned) = unicode.split_prefix_where(text, c => c is '-' | '+')
+  (whole, fraction) = unicode.trim_where(unsigned, is_unit).cut_text(mark.symbol)
+  plain = "{sign}{try without_grouping(whole, mark)}" + (fraction.map(rest => ".{rest}") else "")
+
+  written = try decimal.split(plain)
+  (digits, exponent) = written.significant()
+  some(Number { is_negative: written.is_negative or bracketed is not none, digits, exponent })
+}
+
+fn is_unit(c: Char) -> Bool { c is '%' or is_gap(c) or unicode.category(c).label == "Sc" }
+
+fn is_gap(c: Char) -> Bool { c is ' ' | '\u{a0}' | '\u{202f}' }
+
+// Turns 1,234,567 into 1234567. It's strict about groups of three, so that 1,5 is never fifteen.
+fn without_grouping(whole: Str, mark: DecimalMark) -> Text? {
+  groups =
+    whole.split_text(mark.grouping).list().flat_map(part => unicode.split_where(part, is_gap))
+  if groups.size == 1 { return whole }
+
+  leading = try groups.first()
+  is_grouped = 1 <= leading.size <= 3
+    and not leading.starts_with("0")
+    and groups[1..].all(group => group.size == 3)
+  if is_grouped and groups.all(group => group.bytes.all(b => b.is_digit())) {
+    groups.join("")
+  } else {
+    none
+  }
+}
+
+// Writes `units` × 10^-`places` exactly, with no zeros at the end of its fraction.
+pub fn format(units: Integer, places: Size, mark: DecimalMark) -> Text {
+  digits = units.magnitude.decimal().pad_start(places + 1, '0')
+  sign = if units.negative { "-" } else { "" }
+  whole = digits.first_bytes(digits.size - places)
+  (fraction, _) = unicode.split_suffix_where(digits.last_bytes(places), c => c == '0')
+  if fraction.is_empty() { "{sign}{whole}" } else { "{sign}{whole}{mark.symbol}{fraction}" }
+}
