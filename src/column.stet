@@ -1,0 +1,168 @@
+// Picks one column out of a CSV file, with a label for each of its rows.
+import csv
+import unicode
+import ./numbers
+
+// What the user asked for. Whatever is left out is guessed. A column is a name, or a number from 1.
+pub data Choices {
+  values: Text? = none,
+  labels: Text? = none,
+  has_header: Bool? = none,
+  separator: csv.Separator? = none,
+}
+
+// `number` is the one that a spreadsheet shows beside the row, and `cell` is the value as written.
+pub data Row { number: Size, label: Text, cell: Text }
+
+pub type Column {
+  pub readonly title: Text,
+  pub readonly rows: List<Row>,
+  pub readonly series: numbers.Series,
+}
+  claim @rows.size == @series.values.size
+
+pub type Problem =
+  | not_utf8
+  | malformed(csv.ParseError)
+  | no_rows
+  | no_numbers
+  | no_such_column(wanted: Text, first_row: List<Text>)
+  | extra_cells(row: Size)
+  | out_of_range(row: Size)
+
+pub fn Problem.message(self) -> Text {
+  match self {
+    :not_utf8 => "the file isn't UTF-8 text"
+    :malformed(error) => "{error}"
+    :no_rows => "the file has no rows of data"
+    :no_numbers => "no column is mostly numbers; choose one with --column"
+    :no_such_column(wanted, first_row) =>
+      "there's no column '{wanted}'; the first row has: {first_row.join(", ")}"
+    :extra_cells(row) =>
+      "row {row} has more cells than the first row; quote its cells, or use --separator"
+    :out_of_range(row) =>
+      "row {row} has a digit over {numbers.max_places} places from the decimal mark"
+  }
+}
+
+data Record { number: Size, cells: List<Text> }
+
+// A short row has left off its last cells, so they're empty.
+fn Record.cell(self, at: Size) -> Str { @cells.get(at) else "" }
+
+pub fn read(file: [u8], choices: Choices) -> Column {
+  text = (file.utf8() else fail Problem.not_utf8).trim_prefix("\u{feff}")
+  separator = choices.separator else csv.guess_separator(text)
+  records = read_records(text, separator) catch csv.ParseError(e) { fail Problem.malformed(e) }
+  first = records.first() else fail Problem.no_rows
+
+  value_at = if choices.values is some(wanted) {
+    find_column(first, wanted)
+  } else {
+    guess_values(records)
+  }
+
+  label_at = if choices.labels is some(wanted) {
+    some(find_column(first, wanted))
+  } else {
+    guess_labels(records, value_at)
+  }
+
+  // A number at the top of the column is data, unless the user called the column by it.
+  is_named = choices.values is some(wanted) and find_name(first, wanted) is not none
+  has_header = choices.has_header else (is_named or not numbers.is_number(first.cell(value_at)))
+
+  rows = records[if has_header { 1 } else { 0 }..].map(record => record.row(value_at, label_at))
+  if rows.is_empty() { fail Problem.no_rows }
+
+  likely_mark: numbers.DecimalMark = if separator == ';' { :comma } else { :point }
+  series = numbers.read_series(rows.map(row => row.cell), likely_mark) catch e {
+    fail Problem.out_of_range(rows[e.at].number)
+  }
+
+  name = if has_header { first.cell(value_at) } else { "" }
+  Column { title: if name.is_empty() { "Column {value_at + 1}" } else { name }, rows, series }
+}
+
+fn Record.row(self, value_at: Size, label_at: Size?) -> Row {
+  label = if label_at is some(at) { @cell(at) } else { "" }
+  Row {
+    number: @number,
+    label: if label.is_empty() { "row {@number}" } else { label },
+    cell: @cell(value_at),
+  }
+}
+
+// Blank lines are skipped, except between the rows of a one-column file, where that's how a
+// spreadsheet writes a missing value.
+fn read_records(text: Str, separator: csv.Separator) -> List<Record> {
+  repaired = csv.repair(text, separator, csv.Leniency {
+    quotes: :allow_bare,
+    trim_around_quotes: true,
+    allow_lone_cr: true,
+  })
+
+  var reader = csv.reader_with_blank_lines(repaired, separator)
+  var records = List<Record>(), blanks = List<Record>(), is_unquoted_empty = List<Bool>()
+  while reader.next_with_nulls(edit is_unquoted_empty) {
+    record = Record { number: reader.row_number, cells: reader.row.map(cell => on_one_line(cell)) }
+    if is_unquoted_empty is [true] {
+      blanks.push(record)
+      continue
+    }
+
+    if records.first() is some(first) {
+      // An unquoted 1,200 splits in two, and would otherwise be stitched as 1.
+      width = first.cells.size
+      if record.cells.size > width and record.cells[width..].any(cell => not cell.is_empty()) {
+        fail Problem.extra_cells(record.number)
+      }
+
+      if width == 1 { records.extend(blanks) }
+    }
+
+    blanks.clear()
+    records.push(record)
+  }
+
+  records
+}
+
+// Trims the cell, and turns each run of spaces or line breaks into one space.
+fn on_one_line(cell: Str) -> Text { unicode.words(cell).join(" ") }
+
+fn find_name(first: Record, wanted: Str) -> Size? {
+  name = on_one_line(wanted)
+  first.cells.find(name) else first.cells.find_where(cell => unicode.equals_no_case(cell, name))
+}
+
+fn find_column(first: Record, wanted: Str) -> Size {
+  if find_name(first, wanted) is some(at) { return at }
+  if wanted.to_int() is some(number) and 1 <= number <= first.cells.size { return number - 1 }
+  fail Problem.no_such_column(wanted, first.cells)
+}
+
+// The first column is the last resort, since numbers there are usually years or ids.
+fn guess_values(records: [Record]) -> Size {
+  for at in 1..records[0].cells.size {
+    if is_mostly_numbers(records, at) { return at }
+  }
+
+  if is_mostly_numbers(records, 0) { 0 } else { fail Problem.no_numbers }
+}
+
+fn guess_labels(records: [Record], value_at: Size) -> Size? {
+  if value_at != 0 { return 0 }
+  for at in 1..records[0].cells.size {
+    if not is_mostly_numbers(records, at) { return at }
+  }
+
+  none
+}
+
+// Blank cells don't count against a column, and nor does its first, which may be its name.
+fn is_mostly_numbers(records: [Record], at: Size) -> Bool {
+  number_count = records.count(record => numbers.is_number(record.cell(at)))
+  filled_count = records[1..].count(record => not numbers.is_blank(record.cell(at)))
+  number_count > 0 and 2 * number_count >= filled_count
+}

@@ -1,0 +1,60 @@
+fn summary(file: Str, choices: Choices = Choices {}) -> Text {
+  column = read(file, choices)
+  "{column.title}: " + column.rows.map(row => "{row.label}={row.cell}").join(" ")
+}
+
+test "the columns are guessed" {
+  expect summary("month,sales,cost\nJan,5,1\nFeb,6,2\n") == "sales: Jan=5 Feb=6"
+  expect summary("year,note,sales\n2025,wet,5\n2026,dry,6\n") == "sales: 2025=5 2026=6"
+  expect summary("sales,month\n5,Jan\n6,\n") == "sales: Jan=5 row 3=6"
+  expect summary("sales\n5\noops\n7") == "sales: row 2=5 row 3=oops row 4=7"
+}
+
+test "a column is chosen by its name or its number" {
+  choices = Choices { values: each("cost", " COST ", "3"), labels: each("Sales", "2") }
+  expect summary("month,sales,cost\nJan,5,1\n", choices) == "cost: 5=1"
+}
+
+test "a number in the first row isn't lost as a header" {
+  expect summary("5\n6\n") == "Column 1: row 1=5 row 2=6"
+  expect summary("Jan,5\nFeb,6\n") == "Column 2: Jan=5 Feb=6"
+  expect summary("shop,2026\nA,6\n", Choices { values: "2026" }) == "2026: A=6"
+  expect summary("shop,2026\nA,6\n", Choices { has_header: true }) == "2026: A=6"
+  expect summary("Jan,\nFeb,6\n", Choices { has_header: false }) == "Column 2: Jan= Feb=6"
+}
+
+test "a blank line is a missing value only inside a one-column file" {
+  expect summary("\nv\n1\n\n3\n\n\n") == "v: row 3=1 row 4= row 5=3"
+  expect summary("v\n1\n\"\"\n") == "v: row 2=1 row 3="
+  expect summary("k,v\na,1\n\nb\n,\nc,3,\n") == "v: a=1 b= row 5= c=3"
+}
+
+test "a spreadsheet's export is read" {
+  expect summary("\u{feff}\"k\",v\r\n\"two\r\nlines\", \"1,200\"\r\n5\" nail,2\r\n")
+    == "v: two lines=1,200 5\" nail=2"
+  expect summary("k\tv\na\t1\n") == "v: a=1"
+  expect read("k;v\na;1,500\n", Choices {}).series.mark == :comma
+  expect summary("v\n1,5\n", Choices { separator: ';' }) == "v: row 2=1,5"
+}
+
+test "a file that can't be stitched is refused" {
+  expect read([0xff], Choices {}) fails :not_utf8
+  expect summary(each("", "\n\n")) fails :no_rows
+  expect summary("k,v\n", Choices { values: "v" }) fails :no_rows
+  expect summary("k,v\na,b\n") fails :no_numbers
+  expect summary("k,v\na,\"1\n") fails :malformed(_)
+  expect summary("k,v\na,1\nb,1,200\n") fails :extra_cells(3)
+  expect summary("k,v\na,1\nb,1e5000\n") fails :out_of_range(3)
+  expect summary("k,v\na,1\n", Choices { values: each("w", "0", "3") }) fails :no_such_column(_, _)
+}
+
+test "every row comes through, in order" (cells: List<(Text, i16?)>) {
+  if cells.is_empty() { return }
+  var writer = csv.Writer.for_programs(',')
+  writer.write_row(["label", "value"])
+  written = cells.map(((_, value)) => value.map(number => "{number}") else "")
+  for at, (label, _) in cells { writer.write_row([label, written[at]]) }
+
+  column = read(writer.take_text(), Choices { values: "value", separator: ',' })
+  expect column.rows.map(row => row.cell) == written
+}
