@@ -46,12 +46,52 @@ pub fn Mark.letter(self) -> Letter {
 // Tukey's fences, in eighths of the values' unit, which makes them exact.
 data Fences { low: Integer, high: Integer }
 
+spec fn is_step(values: [Integer?], at: Int, step: Step) -> Bool {
+  if 1 <= at < values.size and values[at - 1] is some(before) and values[at] is some(after) {
+    match step {
+      :rise => before.value() < after.value()
+      :fall => before.value() > after.value()
+      :level => before.value() == after.value()
+      :gap => false
+    }
+  } else {
+    step is :gap
+  }
+}
+
+// Whether the values bear out what a mark says of its row.
+spec fn is_borne_out(mark: Mark, values: [Integer?], at: Int) -> Bool {
+  match mark {
+    :missing => values[at] is none
+    :stride => values[at] is not none
+    :too_high(fence) => values[at] is some(number) and 8 * number.value() > fence.value()
+    :too_low(fence) => values[at] is some(number) and 8 * number.value() < fence.value()
+    :repeat(run) => values[at] is not none
+      and run.first <= at < run.end
+      and run.end - run.first >= 3
+      and every row in run.first + 1..run.end { is_step(values, row, :level) }
+    :reversal(trend) => trend.first + 3 < at
+      and is_step(values, at, if trend.direction is :rise { :fall } else { :rise })
+      and trend.direction is :rise | :fall
+      and every row in trend.first + 1..at {
+        is_step(values, row, trend.direction) or is_step(values, row, :level)
+      }
+  }
+}
+
 // A row that has several causes gets the rarest: O, then W, then Z.
 pub fn walk(values: [Integer?]) -> List<Mark> {
+  claim result.size == values.size
+  claim every at, mark in result { is_borne_out(mark, values, at) }
+
   fences = find_fences(values.filter_map(value => value))
   steps = List.filled_by(values.size, at => step_into(values, at))
   var marks = List<Mark>(), run = Run { first: 0, end: 0 }
   for at, value in values {
+    invariant marks.size == at and run.first <= at <= run.end
+    invariant every row in run.first + 1..run.end { is_step(values, row, :level) }
+    invariant every row, mark in marks { is_borne_out(mark, values, row) }
+
     if at == run.end { run = run_from(steps, at) }
     marks.push(
       if value is some(number) {
@@ -69,6 +109,8 @@ pub fn walk(values: [Integer?]) -> List<Mark> {
 }
 
 fn step_into(values: [Integer?], at: Size) -> Step {
+  claim is_step(values, at, result)
+
   if at == 0 { return :gap }
   (some(before), some(after)) = (values[at - 1], values[at]) else return :gap
   order = after.compare(before)
@@ -101,6 +143,9 @@ fn outlier(value: Integer, fences: Fences) -> Mark? {
 
 // The rows from `first` on that have its value.
 fn run_from(steps: [Step], first: Size) -> Run {
+  claim result.first == first < result.end
+  claim every row in first + 1..result.end { row < steps.size and steps[row] is :level }
+
   var end = first + 1
   while end < steps.size and steps[end] is :level { end += 1 }
   Run { first, end }
@@ -120,6 +165,9 @@ fn reversal(steps: [Step], at: Size) -> Mark? {
 
   var first = at - 1, moves = 0
   while steps[first] == direction or steps[first] is :level {
+    invariant 0 <= moves <= at - 1 - first
+    invariant every row in first + 1..at { steps[row] == direction or steps[row] is :level }
+
     if steps[first] == direction { moves += 1 }
     first -= 1
   }
