@@ -1,0 +1,85 @@
+// What happened to the snake on its way along a column, in letters and in words.
+import big { Integer }
+import ./accidents { Letter, Mark }
+import ./column { Column }
+import ./numbers
+
+// An accident at the column's row `at`.
+pub data Mishap { at: Size, letter: Letter, label: Text, cause: Text }
+
+pub type Story {
+  pub readonly column: Column,
+  pub readonly letters: List<Letter>,
+  pub readonly mishaps: List<Mishap>,
+}
+
+pub fn tell(take column: Column) -> Story {
+  claim result.letters.size == (old column).rows.size
+
+  // Each accident is explained under its own row's label, and nothing else is.
+  claim result.mishaps.size == result.letters.count(letter => letter != :j)
+  claim every mishap in result.mishaps {
+    mishap.at < result.letters.size
+      and mishap.letter == result.letters[mishap.at]
+      and mishap.letter != :j
+      and mishap.label == result.column.rows[mishap.at].label
+  }
+
+  claim every i in 1..result.mishaps.size { result.mishaps[i - 1].at < result.mishaps[i].at }
+
+  var letters = List<Letter>(), mishaps = List<Mishap>()
+  for at, mark in accidents.walk(column.series.values) {
+    letters.push(mark.letter())
+    if cause_of(mark, column, at) is some(cause) {
+      mishaps.push(Mishap { at, letter: mark.letter(), label: column.rows[at].label, cause })
+    }
+  }
+
+  Story { column, letters, mishaps }
+}
+
+fn cause_of(mark: Mark, column: Column, at: Size) -> Text? {
+  claim (result is none) == (mark is :stride)
+
+  rows = column.rows
+  cell = rows[at].cell
+  match mark {
+    :stride => none
+    :too_high(fence) =>
+      "Startled by {cell}: anything over {fence_text(fence, column.series)} is an outlier here."
+    :too_low(fence) =>
+      "Startled by {cell}: anything under {fence_text(fence, column.series)} is an outlier here."
+    :repeat(run) => "Dozed off: it's {cell} for {run.end - run.first} rows running, {rows[run.first].label} to {rows[run.end - 1].label}."
+    :reversal(trend) => {
+      (turn, course) = if trend.direction is :rise {
+        ("down", "climbing")
+      } else {
+        ("up", "falling")
+      }
+
+      start = rows[trend.first]
+      "Skidded {turn} to {cell}, after {course} from {start.cell} ({start.label}) to {rows[at - 1].cell}."
+    }
+    :missing => {
+      reason = if cell.is_empty() { "the value is missing" } else { "“{cell}” isn't a number" }
+      "Fell flat on its face: {reason}."
+    }
+  }
+}
+
+// An eighth is 125 thousandths.
+fn fence_text(eighths: Integer, series: numbers.Series) -> Text {
+  numbers.format(eighths.mul_int(125), series.places + 3, series.mark)
+}
+
+// The row's label, with its number too, since labels can repeat.
+pub fn Story.heading(self, mishap: Mishap) -> Text {
+  position = "row {@column.rows[mishap.at].number}"
+  if mishap.label == position { position } else { "{mishap.label} ({position})" }
+}
+
+// The letters on one line, and then a line for each mishap.
+pub fn Story.lines(self) -> List<Text> {
+  [@letters.map(letter => letter.symbol).join("")]
+    + @mishaps.map(mishap => "{mishap.letter.symbol} {@heading(mishap)}: {mishap.cause}")
+}

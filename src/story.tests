@@ -1,0 +1,29 @@
+import ./column as columns
+
+fn lines_of(file: Str) -> List<Text> { tell(columns.read(file, columns.Choices {})).lines() }
+
+test "each kind of accident is explained" {
+  expect lines_of("k,v\na,10\nb,12\nc,14\nd,16\ne,16.0\nf,16\ng,18\nh,90\ni,20\n") == [
+    "JJJZZZJOW",
+    "Z d (row 5): Dozed off: it's 16 for 3 rows running, d to f.",
+    "Z e (row 6): Dozed off: it's 16.0 for 3 rows running, d to f.",
+    "Z f (row 7): Dozed off: it's 16 for 3 rows running, d to f.",
+    "O h (row 9): Startled by 90: anything over 24 is an outlier here.",
+    "W i (row 10): Skidded down to 20, after climbing from 10 (a) to 90.",
+  ]
+  expect lines_of("9\n8\n7\n6\n7\n\nsoon\n") == [
+    "JJJJW__",
+    "W row 5: Skidded up to 7, after falling from 9 (row 1) to 6.",
+    "_ row 6: Fell flat on its face: the value is missing.",
+    "_ row 7: Fell flat on its face: “soon” isn't a number.",
+  ]
+}
+
+test "a fence is exact, and has the column's decimal mark" {
+  expect lines_of("k;v\na;0,1\nb;-9\nc;0,2\nd;0,3\n")[1]
+    == "O b (row 3): Startled by -9: anything under -5,775 is an outlier here."
+}
+
+test "values that a float would confuse don't repeat" {
+  expect lines_of("100000000000000000001\n100000000000000000002\n100000000000000000003") == ["JJJ"]
+}
