@@ -5,6 +5,7 @@ import io
 import printf
 import system
 import ./column
+import ./picture
 import ./story
 
 // Turns a CSV column into an embroidered dune, where a sidewinder prints one track per row and
@@ -12,6 +13,7 @@ import ./story
 data Options {
   file: cli.FileOrDash?,  // the CSV file (standard input if it's left out)
   out: cli.File?,         // save to this file instead of printing
+  letters: Bool,          // write the letters and their causes as text, instead of an SVG
   column: Text?,          // the column to stitch, by its name or its number from 1
   label: Text?,           // the column that labels the rows
   header: Answer?,        // whether the first row names the columns
@@ -65,8 +67,12 @@ fn run(options: Options) {
   chosen = column.read(file, options.choices()) catch e { fail Failure.bad_data(e) }
   tale = story.tell(chosen)
 
-  result = tale.lines().map(line => printf.replace_control_chars(line)).join("\n")
-  io.save_or_print(output, add => add("{result}\n")) catch e { fail Failure.write_failed(e) }
+  result = if options.letters { as_plain_text(tale) } else { picture.embroider(tale) }
+  io.save_or_print(output, add => add(result)) catch e { fail Failure.write_failed(e) }
+}
+
+fn as_plain_text(tale: story.Story) -> Text {
+  tale.lines().map(line => "{printf.replace_control_chars(line)}\n").join("")
 }
 
 fn report_error(exit_code: u8, message: Str) -> u8 {

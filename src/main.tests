@@ -14,24 +14,26 @@ fn refusal(exit_code: Int, message: Str) -> CommandResult {
 
 test "it reads a file or standard input" with scenarios {
   with_tool(() => {
-    expect run_command("sales.csv") == CommandResult { stdout: sales_letters }
-    expect run_command("", input: sales) == CommandResult { stdout: sales_letters }
-    expect run_command("-", input: sales) == CommandResult { stdout: sales_letters }
+    expect run_command("--letters sales.csv") == CommandResult { stdout: sales_letters }
+    expect run_command("--letters", input: sales) == CommandResult { stdout: sales_letters }
+    expect run_command("--letters -", input: sales) == CommandResult { stdout: sales_letters }
   })
 }
 
 test "the options override each guess" with scenarios {
   with_tool(() => {
-    expect run_command("sales.csv -c cost").stdout == "JJJ\n"
-    expect run_command("sales.csv -l cost").stdout.contains("_ 2 (row 3)")
-    expect run_command("sales.csv -c cost --header no").stdout.starts_with("_JJJ\n")
-    expect run_command("--separator semicolon", input: "1,5\n2,5\n3,5\n1,5\n").stdout == "JJJJ\n"
+    expect run_command("--letters sales.csv -c cost").stdout == "JJJ\n"
+    expect run_command("--letters sales.csv -l cost").stdout.contains("_ 2 (row 3)")
+    expect run_command("--letters sales.csv -c cost --header no").stdout.starts_with("_JJJ\n")
+    expect run_command("--letters --separator semicolon", input: "1,5\n2,5\n3,5\n1,5\n").stdout
+      == "JJJJ\n"
   })
 }
 
 test "it saves its output, but never over its input" with scenarios {
   with_tool(() => {
     expect run_command("sales.csv -o out") == CommandResult {}
+    expect run_command("sales.csv").stdout.starts_with("<svg ")
     expect read_file("out") == run_command("sales.csv").stdout
     expect run_command("sales.csv -o ./sales.csv") == refusal(2, "--out names the CSV file itself")
     expect read_file("sales.csv") == sales
@@ -50,6 +52,6 @@ test "each kind of failure has its exit code" with scenarios {
 
 test "a label can't send commands to the terminal" with scenarios {
   with_tool(() => {
-    expect not run_command("", input: "k,v\n\u{1b}[2J,\nb,1\n").stdout.contains("\u{1b}")
+    expect not run_command("--letters", input: "k,v\n\u{1b}[2J,\nb,1\n").stdout.contains("\u{1b}")
   })
 }

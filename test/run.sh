@@ -19,7 +19,7 @@ expect_text() {
 }
 
 printf '%s\n' 10 12 14 16 16 16 18 90 20 > in.csv
-expect_exit 0 "$PROGRAM" in.csv
+expect_exit 0 "$PROGRAM" in.csv --letters
 expect_text out JJJZZZJOW
 
 expect_exit 2 "$PROGRAM" missing

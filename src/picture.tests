@@ -1,0 +1,47 @@
+import ./column
+import ./story as stories
+
+fn picture_of(file: Str) -> Text {
+  embroider(stories.tell(column.read(file, column.Choices { values: "v", separator: ',' })))
+}
+
+fn file_of(values: [i16?]) -> Text {
+  "k,v\n"
+    + List.filled_by(values.size, at => "r{at},{values[at].map(v => "{v}") else ""}\n").join("")
+}
+
+// The text that follows each `marker`, up to the next one.
+fn pieces_after(svg: Str, marker: Str) -> List<Str> {
+  svg.split_text(marker).list()[1..].map(piece => piece)
+}
+
+fn attribute(element: Str, name: Str) -> F64 {
+  (value, _) = pieces_after(element, " {name}=\"")[0].cut('"')
+  value.to_float() else panic("{name} is a number")
+}
+
+test "the picture has each row's stem, in order and to one scale" (rest: List<i16?>) {
+  values = [some(i16(7))] + rest
+  numbers = values.filter_map(value => value.map(number => Int(number))) + [0]
+  span = F64((numbers.max() else 0) - (numbers.min() else 0))
+
+  tracks = pieces_after(picture_of(file_of(values)), `<g class="track"`)
+  expect tracks.size == values.size
+  for at, value in values {
+    expect tracks[at].contains("<title>r{at}: ")
+    expect tracks[at].contains("#foot-dent") == (value is none)
+    rectangles = pieces_after(tracks[at], `<rect class="stem"`)
+    expect rectangles.size == if value is none { 0 } else { 1 }
+    if value is some(number) {
+      expected = 280.0 * F64(number) / span
+      expect (attribute(rectangles[0], "height") - expected.abs()).abs() <= 0.01
+      expect (attribute(rectangles[0], "y") + max(expected, 0.0)).abs() <= 0.01
+    }
+  }
+}
+
+test "the file's text can't break the picture" {
+  svg = picture_of("k,v\n<script>&\u{1}\u{ffff},</svg>\nb,1\n")
+  expect svg.count("</svg>") == 1
+  expect not svg.contains(each("<script", "\u{1}", "\u{ffff}"))
+}
