@@ -1,6 +1,7 @@
-// The dune: ridges of sand, and the procession of tracks along them.
+// The dune: ridges of sand, and along them the procession of tracks and then the snake.
 import markup
 import ./layout { Figure, Layout, Ridge, Spot }
+import ./snake
 import ./stems
 import ./story { Story }
 import ./thread { Point, floss }
@@ -21,7 +22,8 @@ pub type Dune { lengths: List<Int?>, layout: Layout, left: Size, right: Size }
 
 pub fn plan(story: Story) -> Dune {
   lengths = stems.measure(story.column.series.values).lengths
-  figures = lengths.map(length => with_ripple(track.figure(length)))
+  var figures = lengths.map(length => with_ripple(track.figure(length)))
+  figures.push(snake.figure(story.mishaps.size))
   Dune {
     lengths,
     layout: layout.arrange(figures),
@@ -65,15 +67,20 @@ pub fn Dune.draw(self, story: Story, width: Size) -> Html {
 }
 
 fn Dune.procession(self, story: Story, ridge: Ridge) -> Html {
-  var figures = List<Html>()
-  for at in ridge.first..ridge.end {
-    origin = on_ridge(@layout.spots[at], track.stem_x)
-    marks = track.draw(story.column.rows[at], story.letters[at], @lengths[at])
-    figures.push("<g class=\"track\" transform=\"translate({origin.text()})\">{marks}</g>\n")
-  }
-
+  figures = List.filled_by(ridge.end - ridge.first, at => @draw_figure(story, ridge.first + at))
   shear = F64(-slant_percent) / 100.0
   "<g class=\"ridge\" transform=\"matrix(1 0 {shear} 1 0 {ridge.baseline})\">\n{figures}</g>\n"
+}
+
+// The figure after the last row's is the snake.
+fn Dune.draw_figure(self, story: Story, at: Size) -> Html {
+  spot = @layout.spots[at]
+  if at == @lengths.size {
+    return "<g class=\"snake\" transform=\"translate({spot.left} 0)\">{snake.draw(story.mishaps)}</g>\n"
+  }
+
+  marks = track.draw(story.column.rows[at], story.letters[at], @lengths[at])
+  "<g class=\"track\" transform=\"translate({on_ridge(spot, track.stem_x).text()})\">{marks}</g>\n"
 }
 
 // The point of the ridge that's `across` into the spot, measured from the baseline.
@@ -109,7 +116,7 @@ fn contour(baseline: Size, depth: Size, left: Int, right: Int) -> Text {
 }
 
 pub fn definitions() -> Html {
-  "{sand(0, "#f1d9a6", "#e2bd7a")}{sand(1, "#edcb98", "#dfb074")}{track.definitions()}"
+  "{sand(0, "#f1d9a6", "#e2bd7a")}{sand(1, "#edcb98", "#dfb074")}{track.definitions()}{snake.definitions()}"
 }
 
 fn sand(shade: Int, ground: Literal, stitch: Literal) -> Html {

@@ -45,3 +45,11 @@ test "the file's text can't break the picture" {
   expect svg.count("</svg>") == 1
   expect not svg.contains(each("<script", "\u{1}", "\u{ffff}"))
 }
+
+test "the snake wears a bandage for each track that isn't a J" (rest: List<i16?>) {
+  svg = picture_of(file_of([some(i16(7))] + rest))
+  expect svg.count(`class="snake"`) == 1
+  for letter in ["o", "z", "w", "dent"] {
+    expect svg.count("href=\"#bandage-{letter}\"") == svg.count("href=\"#foot-{letter}\"")
+  }
+}

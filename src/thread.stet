@@ -88,3 +88,18 @@ pub fn satin(points: [Point], color: Color) -> Html {
   stitches = poses_along(points, F64(satin_spacing)).map(pose => pose.stitch(-half, half, 0.45))
   "{floss(line_through(points), color, 2.0 * half)}{floss(stitches.join(""), color, 2.4)}"
 }
+
+// Path data for a cross on each `symbol` of a chart, whose top left is at `corner`.
+pub fn crosses(chart: [Text], symbol: u8, corner: Point, cell: F64) -> Text {
+  arm = number(cell * 0.64)
+  var path = ""
+  for row, line in chart {
+    for column, byte in line.bytes {
+      if byte != symbol { continue }
+      start = Point(corner.x + (F64(column) + 0.18) * cell, corner.y + (F64(row) + 0.18) * cell)
+      path.add("M{start.text()}l{arm} {arm}m0 -{arm}l-{arm} {arm}")
+    }
+  }
+
+  path
+}

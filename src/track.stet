@@ -115,12 +115,11 @@ fn dent() -> Html {
   outline = "M0 8C14 6 26 12 25 24C24 34 12 46 0 46C-12 46 -24 34 -25 24C-26 12 -14 6 0 8Z"
   features = "M-15 18L-7 26M-7 18L-15 26M7 18L15 26M15 18L7 26M-8 37Q-4 33 0 36T8 35"
   tongue = "M0 46V53L-4 58M0 53L4 58"
-  sand_spray = "M-24 8L-28 4M24 8L28 4M-23 41L-27 45M23 41L27 45"
   """
     <path d="{outline}" fill="#fff6dc" transform="translate(1 2.5)"/>
     <path d="{outline}" fill="#96692f"/>
     <path d="{outline}" fill="#c9a05e" transform="translate(0 7.5) scale(.88 .83)"/>
     <g stroke-dasharray="4 4">{floss(outline, color_of(:dent), 2.0)}</g>
-    {floss(features, :soot, 2.2)}{floss(tongue + sand_spray, color_of(:dent), 2.0)}
+    {floss(features, :soot, 2.2)}{floss(tongue, color_of(:dent), 2.0)}
     """
 }
