@@ -1,12 +1,19 @@
 // The whole piece of linen, as an SVG file.
 import markup
 import ./dune
+import ./sampler { motif_size }
 import ./story { Story }
+
+// Room for two notes side by side, however few rows there are.
+const min_inner_width = 900
 
 const style: Html = """
   <style>
   text \{ font-family: "DejaVu Sans Mono", Menlo, "Liberation Mono", "Courier New", monospace; fill: #4a3018 }
   .caption \{ font-size: 11.5px; font-weight: bold; text-anchor: middle }
+  .heading \{ font-size: 14px; font-weight: bold; fill: #2b4a80 }
+  .cause \{ font-size: 14px }
+  .remark \{ font-size: 18px; font-style: italic; text-anchor: middle }
   </style>
   """
 
@@ -20,14 +27,25 @@ const linen: Html = """
 
 pub fn embroider(story: Story) -> Text {
   scene = dune.plan(story)
-  (width, height) = (scene.width(), scene.height())
+  inner_width = max(scene.width(), min_inner_width).round_up(motif_size)
+  notes = sampler.notes(story, inner_width)
+
+  // From the top down, with a band of the frame before and after the notes.
+  divider = (motif_size + scene.height()).round_up(motif_size)
+  dune_top = divider - scene.height()
+  notes_top = divider + motif_size
+  height = notes_top + notes.height.round_up(motif_size) + motif_size
+  width = inner_width + 2 * motif_size
+
   svg: Html = """
     <svg xmlns="http://www.w3.org/2000/svg" width="{width}" height="{height}" viewBox="0 0 {width} {height}">
     <title>{story.column.title}</title>
     {style}
-    <defs>{linen}{dune.definitions()}</defs>
+    <defs>{linen}{dune.definitions()}{sampler.definitions()}</defs>
     <rect width="{width}" height="{height}" fill="url(#linen)"/>
-    {scene.draw(story, width)}
+    <g transform="translate({motif_size} {dune_top})">{scene.draw(story, inner_width)}</g>
+    <g transform="translate({motif_size} {notes_top})">{notes.stitches}</g>
+    {sampler.frame(width, height, divider)}
     </svg>
 
     """
