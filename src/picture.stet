@@ -1,5 +1,6 @@
 // The whole piece of linen, as an SVG file.
 import markup
+import ./banner
 import ./dune
 import ./sampler { motif_size }
 import ./story { Story }
@@ -14,6 +15,7 @@ const style: Html = """
   .heading \{ font-size: 14px; font-weight: bold; fill: #2b4a80 }
   .cause \{ font-size: 14px }
   .remark \{ font-size: 18px; font-style: italic; text-anchor: middle }
+  .title \{ font-size: 32px; font-weight: bold; text-anchor: middle; fill: #c92f36 }
   </style>
   """
 
@@ -31,7 +33,7 @@ pub fn embroider(story: Story) -> Text {
   notes = sampler.notes(story, inner_width)
 
   // From the top down, with a band of the frame before and after the notes.
-  divider = (motif_size + scene.height()).round_up(motif_size)
+  divider = (motif_size + banner.height + scene.height()).round_up(motif_size)
   dune_top = divider - scene.height()
   notes_top = divider + motif_size
   height = notes_top + notes.height.round_up(motif_size) + motif_size
@@ -43,6 +45,7 @@ pub fn embroider(story: Story) -> Text {
     {style}
     <defs>{linen}{dune.definitions()}{sampler.definitions()}</defs>
     <rect width="{width}" height="{height}" fill="url(#linen)"/>
+    <g transform="translate({motif_size} {motif_size})">{banner.draw(story, inner_width)}</g>
     <g transform="translate({motif_size} {dune_top})">{scene.draw(story, inner_width)}</g>
     <g transform="translate({motif_size} {notes_top})">{notes.stitches}</g>
     {sampler.frame(width, height, divider)}
