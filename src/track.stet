@@ -53,6 +53,7 @@ pub fn draw(row: Row, letter: Letter, length: Int?) -> Html {
   signed = length else 0
   stem: Stem = if signed < 0 { :hanging } else { :standing }
   shaft: Html = if length is none { "" } else { draw_stem(stem, signed) }
+  knot: Html = if length is none { "" } else { "<use href=\"#knot\" y=\"{pixels(-signed)}\"/>" }
   foot: Html = if letter is :j {
     "<use href=\"#hook-{stem}\"/>"
   } else {
@@ -61,14 +62,13 @@ pub fn draw(row: Row, letter: Letter, length: Int?) -> Html {
 
   """
     <title>{row.label}: {row.cell}</title>{shaft}
-    <g transform="translate(0 {pixels(max(-signed, 0))})">{foot}{caption(row.label, 74)}{caption(row.cell, 90)}</g>
+    <g transform="translate(0 {pixels(max(-signed, 0))})">{foot}{caption(row.label, 74)}{caption(row.cell, 90)}</g>{knot}
     """
 }
 
 fn draw_stem(stem: Stem, length: Int) -> Html {
   """
     <rect class="stem" x="{-thread.satin_width / 2}" y="{pixels(-max(length, 0))}" width="{thread.satin_width}" height="{pixels(length.abs())}" fill="url(#stem-{stem})"/>
-    <use href="#knot" y="{pixels(-length)}"/>
     """
 }
 

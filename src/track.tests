@@ -29,3 +29,7 @@ test "every letter has a foot to refer to" {
   id = if letter is :j { "hook-standing" } else { "foot-{letter.name}" }
   expect drawn(letter, 1).contains("#{id}") and definitions().text().contains("id=\"{id}\"")
 }
+
+test "the knot at a hanging stem's tip lies over the foot" {
+  expect drawn(:j, -5000).ends_with(`<use href="#knot" y="50.00"/>`)
+}
