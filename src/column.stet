@@ -68,9 +68,10 @@ pub fn read(file: [u8], choices: Choices) -> Column {
     guess_labels(records, value_at)
   }
 
-  // A number at the top of the column is data, unless the user called the column by it.
+  // A number or nothing at the top of the column is data, unless the user called the column by it.
+  top = first.cell(value_at)
   is_named = choices.values is some(wanted) and find_name(first, wanted) is not none
-  has_header = choices.has_header else (is_named or not numbers.is_number(first.cell(value_at)))
+  has_header = choices.has_header else (is_named or not (top.is_empty() or numbers.is_number(top)))
 
   rows = records[if has_header { 1 } else { 0 }..].map(record => record.row(value_at, label_at))
   if rows.is_empty() { fail Problem.no_rows }
@@ -80,7 +81,7 @@ pub fn read(file: [u8], choices: Choices) -> Column {
     fail Problem.out_of_range(rows[e.at].number)
   }
 
-  name = if has_header { first.cell(value_at) } else { "" }
+  name = if has_header { top } else { "" }
   Column { title: if name.is_empty() { "Column {value_at + 1}" } else { name }, rows, series }
 }
 

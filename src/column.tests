@@ -23,6 +23,10 @@ test "a number in the first row isn't lost as a header" {
   expect summary("Jan,\nFeb,6\n", Choices { has_header: false }) == "Column 2: Jan= Feb=6"
 }
 
+test "a missing value in the first row isn't lost as a header" {
+  expect summary("Jan,\nFeb,6\n") == "Column 2: Jan= Feb=6"
+}
+
 test "a blank line is a missing value only inside a one-column file" {
   expect summary("\nv\n1\n\n3\n\n\n") == "v: row 3=1 row 4= row 5=3"
   expect summary("v\n1\n\"\"\n") == "v: row 2=1 row 3="
