@@ -15,4 +15,31 @@
 4. Tracks never hide one another, and the snake lies on none of them.
 5. Every accident is explained in the border, with its row's label.
 6. The snake wears one bandage for each mishap.
-7. Nothing in the file can break the picture, and the picture never overwrites the file.
+7. Nothing in the file can break the picture, and the picture is never saved over the file that was
+   named.
+
+## Other rules
+- The default column is the first, after column 1, in which at least half of the filled cells are
+  numbers, or else column 1. Words such as NA and null don't count as filled.
+- Labels come from column 1, or from the first column of words if the values are in column 1. A row
+  with no label is called by its number, as a spreadsheet shows it.
+- The first row is a header unless its cell in the stitched column is empty or a number. It's also a
+  header if `--column` gave that cell as the name.
+- A column's name is matched exactly, then in any case, and only then taken for a number. Of two
+  columns with one name, the first is used.
+- A blank line between the rows of a one-column file is a missing value. Other blank lines are
+  skipped.
+- A short row's last cells are empty. A row with more filled cells than the first row has room for is
+  refused, since it's often an unquoted 1,200.
+- The file has to be UTF-8, and to have a row of data.
+- A number may have an exponent, a currency symbol, a percent sign, groups of three digits, or
+  brackets for a negative. 12% is stitched as 12.
+- A column has one decimal mark, whichever makes numbers of more of its cells. In a tie it's a comma
+  if semicolons separate the cells, and otherwise a point.
+- Numbers are exact. One with a digit over 1,000 places from the decimal mark is refused.
+- The scale is linear and starts at zero, so a huge outlier makes the other stems short.
+- The label and value under a track are cut to 11 characters, and shown whole on hover. The border
+  never cuts a label.
+- The snake's face shows its last mishap, and each bandage has the color of its letter.
+- A column's name is set in type if it's too long to cross-stitch, or has a character that
+  src/alphabet.txt lacks.
