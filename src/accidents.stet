@@ -34,6 +34,11 @@ pub type Mark =
   | missing
 
 pub fn Mark.letter(self) -> Letter {
+  claim (result is :dent) == (self is :missing)
+  claim (result is :o) == (self is :too_high(_) | :too_low(_))
+  claim (result is :z) == (self is :repeat(_))
+  claim (result is :w) == (self is :reversal(_))
+
   match self {
     :stride => :j
     :too_high(_) | :too_low(_) => :o

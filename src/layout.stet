@@ -36,6 +36,7 @@ pub fn arrange(figures: [Figure]) -> Layout {
   wrap_at = ridge_width(figures.sum(figure => figure.width))
   var layout = Layout { spots: [], ridges: [], width: 0, height: 0 }
   while layout.spots.size < figures.size {
+    // What's placed is apart, and all of it is above where the next ridge begins.
     invariant are_apart(figures, layout.spots)
     invariant every at, spot in layout.spots { spot.baseline + figures[at].drop <= layout.height }
 

@@ -15,6 +15,7 @@ pub type Story {
 
 pub fn tell(take column: Column) -> Story {
   claim result.letters.size == (old column).rows.size
+  claim result.letters == accidents.walk((old column).series.values).map(mark => mark.letter())
 
   // Each accident is explained under its own row's label, and nothing else is.
   claim result.mishaps.size == result.letters.count(letter => letter != :j)
