@@ -1,5 +1,6 @@
 import ./column
 import ./story as stories
+import ./read_back { attribute, content, pieces_after, translation }
 
 fn picture_of(file: Str) -> Text {
   embroider(stories.tell(column.read(file, column.Choices { values: "v", separator: ',' })))
@@ -10,19 +11,9 @@ fn file_of(values: [i16?]) -> Text {
     + List.filled_by(values.size, at => "r{at},{values[at].map(v => "{v}") else ""}\n").join("")
 }
 
-// The text that follows each `marker`, up to the next one.
-fn pieces_after(svg: Str, marker: Str) -> List<Str> {
-  svg.split_text(marker).list()[1..].map(piece => piece)
-}
-
 // The tracks end where the snake begins. After it, the notes show small copies of their feet.
 fn tracks_of(svg: Str) -> List<Text> {
   pieces_after(svg.cut_text(`class="snake"`).0, `<g class="track"`).map(piece => "{piece}")
-}
-
-fn attribute(element: Str, name: Str) -> F64 {
-  (value, _) = pieces_after(element, " {name}=\"")[0].cut('"')
-  value.to_float() else panic("{name} is a number")
 }
 
 test "the picture has each row's stem, in order and to one scale" (rest: List<i16?>) {
@@ -68,7 +59,7 @@ test "the border explains each track that isn't a J, under its label" (rest: Lis
   }
 
   found = pieces_after(svg, `<g class="note"`).map(note => {
-    heading = pieces_after(pieces_after(note, `class="heading"`)[0], ">")[0].cut('<').0
+    heading = content(pieces_after(note, `class="heading"`)[0])
     "{foot_of(note)} {heading}"
   })
 
@@ -76,3 +67,12 @@ test "the border explains each track that isn't a J, under its label" (rest: Lis
 }
 
 fn foot_of(element: Str) -> Text { pieces_after(element, "#foot-")[0].cut('"').0 }
+
+test "the cloth is long enough for its last note" {
+  svg = picture_of(file_of([some(i16(7))] + List.filled(each(1, 2, 3, 12, 100), none)))
+  panel = translation(pieces_after(svg.cut_text(`<g class="note"`).0, "<g").last() else "")
+  note = pieces_after(svg, `<g class="note"`).last() else panic("a value is missing")
+  line = pieces_after(note, "<text").last() else panic("a note has text")
+  baseline = panel.y + translation(note).y + attribute(line, "y")
+  expect baseline < attribute(svg, "height") - F64(motif_size)
+}

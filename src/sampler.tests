@@ -1,4 +1,5 @@
 import ./column
+import ./read_back { attribute, content, pieces_after, translation }
 import ./story as stories
 
 expect wrap("one two three", 7) == ["one two", "three"]
@@ -29,3 +30,66 @@ test "the panel grows by rows of notes, and for a long label" {
 }
 
 expect panel_of("1\n2\n").stitches.text().contains("Not one mishap")
+
+// Labels run from one short word to many lines, and there are few values, so that they repeat.
+data Entry { words: Few, syllables: Few, value: Few? }
+type Few = Int where 0 <= it <= 20
+type Entries = List<Entry> where it.size <= 12
+type Width = Int where 900 <= it <= 3000
+
+// The first rows give every story each kind of note.
+fn story_of(entries: Entries) -> Story {
+  var file = "k,v\na,1\nb,2\nc,3\nd,9000\ne,4\nf,4\ng,4\nh,\n"
+  for entry in entries {
+    label = "{"la".repeat(entry.syllables)} ".repeat(entry.words)
+    file.add("{label},{entry.value.map(value => "{value}") else ""}\n")
+  }
+
+  stories.tell(column.read(file, column.Choices {}))
+}
+
+fn drawn_notes(panel: Panel) -> List<Text> {
+  pieces_after(panel.stitches.xml(), `<g class="note"`).map(note => "{note}")
+}
+
+// A line may end inside a long word, so spaces can't be compared.
+fn unspaced_lines(note: Str, style: Str) -> Text {
+  pieces_after(note, "class=\"{style}\"").map(line => content(line)).join("").replace(" ", "")
+}
+
+test "a note has the whole of its heading and its cause" (entries: Entries, width: Width) {
+  story = story_of(entries)
+  drawn = drawn_notes(notes(story, width))
+  expect drawn.size == story.mishaps.size
+  for at, mishap in story.mishaps {
+    expect unspaced_lines(drawn[at], "heading") == story.heading(mishap).replace(" ", "")
+    expect unspaced_lines(drawn[at], "cause") == mishap.cause.replace(" ", "")
+  }
+}
+
+data Area { left: F64, top: F64, right: F64, bottom: F64 }
+
+fn Area.overlaps(self, other: Area) -> Bool {
+  @left < other.right and other.left < @right and @top < other.bottom and other.top < @bottom
+}
+
+// What a note's letter covers, and each of its lines, in a font of 14 pixels.
+fn areas_of(note: Str) -> List<Area> {
+  corner = translation(note)
+  letter = Area { left: corner.x, top: corner.y, right: corner.x + 40.0, bottom: corner.y + 40.0 }
+  [letter] + pieces_after(note, "<text").map(line => {
+    (left, baseline) = (corner.x + attribute(line, "x"), corner.y + attribute(line, "y"))
+    length = 8.5 * F64(content(line).char_count())
+    Area { left, top: baseline - 14.0, right: left + length, bottom: baseline + 4.0 }
+  })
+}
+
+test "nothing in the panel lies on anything else, or outside it" (entries: Entries, width: Width) {
+  panel = notes(story_of(entries), width)
+  areas = drawn_notes(panel).flat_map(note => areas_of(note))
+  for at, area in areas {
+    expect 0.0 <= area.left and area.right <= F64(width)
+    expect 0.0 <= area.top and area.bottom <= F64(panel.height)
+    expect areas[..at].first_where(other => other.overlaps(area)) is none
+  }
+}
