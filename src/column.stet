@@ -81,17 +81,29 @@ pub fn read(file: [u8], choices: Choices) -> Column {
     fail Problem.out_of_range(rows[e.at].number)
   }
 
-  name = if has_header { top } else { "" }
-  Column { title: if name.is_empty() { "Column {value_at + 1}" } else { name }, rows, series }
+  title = if has_header and not top.is_empty() { visible(top) } else { "Column {value_at + 1}" }
+  Column { title, rows, series }
 }
 
 fn Record.row(self, value_at: Size, label_at: Size?) -> Row {
   label = if label_at is some(at) { @cell(at) } else { "" }
   Row {
     number: @number,
-    label: if label.is_empty() { "row {@number}" } else { label },
-    cell: @cell(value_at),
+    label: if label.is_empty() { "row {@number}" } else { visible(label) },
+    cell: visible(@cell(value_at)),
   }
+}
+
+// A control character counts as having no width, yet the picture shows a U+FFFD for it. So it's
+// replaced here, before any text is cut or wrapped to fit.
+fn visible(cell: Str) -> Text {
+  if not cell.has_controls() { return cell }
+  var shown = ""
+  for c in cell.chars {
+    shown.push_char(if unicode.category(c) is :control { '\u{fffd}' } else { c })
+  }
+
+  shown
 }
 
 // Blank lines are skipped, except between the rows of a one-column file, where that's how a

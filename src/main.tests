@@ -52,6 +52,8 @@ test "each kind of failure has its exit code" with scenarios {
 
 test "a label can't send commands to the terminal" with scenarios {
   with_tool(() => {
-    expect not run_command("--letters", input: "k,v\n\u{1b}[2J,\nb,1\n").stdout.contains("\u{1b}")
+    printed = run_command("--letters", input: "k,v\n\u{1b}[2J\u{202e},\nb,1\n").stdout
+    expect printed.contains("[2J")
+    expect not printed.contains("\u{1b}") and not printed.contains("\u{202e}")
   })
 }

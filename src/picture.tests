@@ -76,3 +76,14 @@ test "the cloth is long enough for its last note" {
   baseline = panel.y + translation(note).y + attribute(line, "y")
   expect baseline < attribute(svg, "height") - F64(motif_size)
 }
+
+// They once counted as having no width, and were then drawn as one U+FFFD each.
+test "control characters can't push text out of its place" {
+  noise = each("\u{1}", "\u{1b}", "\u{7f}", "\u{9b}", "\u{ffff}").repeat(200)
+  file = "k,{noise}\n{noise},{noise}\nb,1\n"
+  svg = embroider(stories.tell(column.read(file, column.Choices { values: "2" })))
+  for (class, room) in [("caption", 11), ("heading", 45), ("cause", 45), ("title", 33)] {
+    lines = pieces_after(svg, "class=\"{class}\"")
+    expect not lines.is_empty() and lines.all(line => content(line).char_count() <= room)
+  }
+}
