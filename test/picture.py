@@ -1,72 +1,152 @@
 #!/usr/bin/env python3
 """Stitches large files with the built program, $PROGRAM, and measures the SVG that it writes."""
+import math
 import os
 import random
 import re
 import subprocess
 import xml.etree.ElementTree as ET
+from collections import namedtuple
 
 SVG = "{http://www.w3.org/2000/svg}"
 THREAD = 5  # The most that a thread and its shadow spread beyond its path.
-CHARACTER = 7  # The width of a caption's character.
+CHARACTER = 0.61  # The width of a character, as a share of the font's size.
+
+Box = namedtuple("Box", "left top right bottom")
 
 
 def numbers(text):
     return [float(number) for number in re.findall(r"-?[\d.]+", text)]
 
 
-def extent(element, shapes):
-    """The box around all that an element draws, as (left, top, right, bottom)."""
-    boxes = [box for box in (extent(child, shapes) for child in element) if box]
-    x, y = float(element.get("x", 0)), float(element.get("y", 0))
-    if element.tag == SVG + "rect":
-        boxes.append((x, y, x + float(element.get("width")), y + float(element.get("height"))))
-    elif element.tag == SVG + "text":
-        half = len(element.text or "") * CHARACTER / 2
-        boxes.append((x - half, y - 12, x + half, y + 4))
-    elif element.tag == SVG + "use":
-        left, top, right, bottom = shapes[element.get("href")[1:]]
-        boxes.append((left + x, top + y, right + x, bottom + y))
-    elif element.tag == SVG + "path":
-        # The ends of straight stitches. Curves are only used inside a face.
-        points = [numbers(pair) for pair in re.findall(r"[ML](-?[\d.]+ -?[\d.]+)", element.get("d"))]
-        boxes += [(x - THREAD, y - THREAD, x + THREAD, y + THREAD) for x, y in points]
-    if not boxes:
-        return None
+def around(points):
+    xs, ys = zip(*points)
+    return Box(min(xs), min(ys), max(xs), max(ys))
 
-    dx, dy = numbers(element.get("transform", "0 0"))[:2]
-    lefts, tops, rights, bottoms = zip(*boxes)
-    return min(lefts) + dx, min(tops) + dy, max(rights) + dx, max(bottoms) + dy
+
+def corners(box):
+    return [(x, y) for x in (box.left, box.right) for y in (box.top, box.bottom)]
+
+
+def holds(outer, inner):
+    return around(corners(outer) + corners(inner)) == outer
+
+
+def transformed(points, element):
+    for kind, arguments in reversed(re.findall(r"(\w+)\((.*?)\)", element.get("transform", ""))):
+        given = numbers(arguments)
+        cos, sin = math.cos(math.radians(given[0])), math.sin(math.radians(given[0]))
+        a, b, c, d, e, f = {
+            "matrix": given,
+            "translate": (1, 0, 0, 1, *given),
+            "scale": (given[0], 0, 0, given[-1], 0, 0),
+            "rotate": (cos, sin, -sin, cos, 0, 0),
+        }[kind]
+        points = [(a * x + c * y + e, b * x + d * y + f) for x, y in points]
+    return points
+
+
+class Cloth:
+    def __init__(self, svg):
+        self.root = ET.fromstring(svg)
+        self.parents = {child: parent for parent in self.root.iter() for child in parent}
+        self.styles = dict(re.findall(r"\.(\w+) \{(.*?)\}", self.root.find(SVG + "style").text))
+        self.shapes = {shape.get("id"): self.extent(shape) for shape in self.root.find(SVG + "defs")}
+
+    def of_class(self, name):
+        return self.root.findall(f".//*[@class='{name}']")
+
+    def extent(self, element):
+        """The box around all that an element draws, as its parent sees it."""
+        points = [corner for box in map(self.extent, element) if box for corner in corners(box)]
+        x, y = float(element.get("x", 0)), float(element.get("y", 0))
+        if element.tag == SVG + "rect":
+            points += [(x, y), (x + float(element.get("width")), y + float(element.get("height")))]
+        elif element.tag == SVG + "text":
+            style = self.styles[element.get("class")]
+            size = float(re.search(r"font-size: ([\d.]+)px", style)[1])
+            length = len(element.text or "") * size * CHARACTER
+            left = x - length / 2 if "text-anchor: middle" in style else x
+            points += [(left, y - 1.05 * size), (left + length, y + 0.35 * size)]
+        elif element.tag == SVG + "use":
+            points += [(x + dx, y + dy) for dx, dy in corners(self.shapes[element.get("href")[1:]])]
+        elif element.tag == SVG + "path":
+            # The ends of straight stitches. Curves are only used inside a face.
+            ends = map(numbers, re.findall(r"[ML](-?[\d.]+ -?[\d.]+)", element.get("d")))
+            points += [(x + spread, y + spread) for x, y in ends for spread in (-THREAD, THREAD)]
+        return around(transformed(corners(around(points)), element)) if points else None
+
+    def place(self, element):
+        """The same box, on the cloth."""
+        points = corners(self.extent(element))
+        while (element := self.parents.get(element)) is not None:
+            points = transformed(points, element)
+        return around(points)
+
+
+def check_tracks_keep_apart(cloth):
+    # A ridge shears its figures together, so those that are apart before the shear are apart after it.
+    ridges = cloth.of_class("ridge")
+    assert ridges[-1][-1].get("class") == "snake"
+    floor = 0
+    for ridge in ridges:
+        baseline = numbers(ridge.get("transform"))[5]
+        boxes = [cloth.extent(figure) for figure in ridge]
+        assert all(before.right <= after.left for before, after in zip(boxes, boxes[1:]))
+        assert baseline + min(box.top for box in boxes) >= floor
+        floor = baseline + max(box.bottom for box in boxes)
+
+
+def check_all_is_in_sight(cloth):
+    width, height = float(cloth.root.get("width")), float(cloth.root.get("height"))
+    assert numbers(cloth.root.get("viewBox")) == [0, 0, width, height]
+
+    # The frame is the whole cloth less two openings, and is drawn over everything else.
+    frame = cloth.root.find("*[@fill='url(#motif)']")
+    assert frame.get("fill-rule") == "evenodd"
+    whole, upper, lower = (Box(*numbers(part)[:4]) for part in frame.get("d").split("M")[1:])
+    assert whole == (0, 0, width, height) and holds(whole, upper) and holds(whole, lower)
+    assert upper.bottom < lower.top
+
+    banner = cloth.place(cloth.parents[cloth.of_class("remark")[0]])
+    assert holds(upper, banner)
+    for figure in cloth.of_class("track") + cloth.of_class("snake"):
+        assert holds(upper._replace(top=banner.bottom), cloth.place(figure))
+    for note in cloth.of_class("note") + cloth.of_class("remark")[1:]:
+        assert holds(lower, cloth.place(note))
+
+    # What's drawn later covers what's drawn earlier, so no sand may follow a ridge's figures.
+    ridges = cloth.of_class("ridge")
+    assert list(cloth.parents[ridges[0]])[-len(ridges):] == ridges
+
+    # A viewer draws nothing for a shape or a pattern that isn't defined.
+    defined = [element.get("id") for element in cloth.root.iter() if element.get("id")]
+    assert len(defined) == len(set(defined))
+    for element in cloth.root.iter():
+        for name in re.findall(r"^#(.*)", element.get("href", "")):
+            assert name in defined
+        for name in re.findall(r"url\(#(.*)\)", element.get("fill", "")):
+            assert name in defined
 
 
 def check(values):
     csv = "day,value\n" + "".join(f"<day {at} & night>,{value}\n" for at, value in enumerate(values))
     svg = subprocess.run([os.environ["PROGRAM"]], input=csv.encode(), stdout=subprocess.PIPE, check=True)
-    root = ET.fromstring(svg.stdout)
-    shapes = {shape.get("id"): extent(shape, {}) for shape in root.find(SVG + "defs")}
+    cloth = Cloth(svg.stdout)
 
-    def of_class(name):
-        return root.findall(f".//*[@class='{name}']")
-
-    tracks = of_class("track")
+    tracks = cloth.of_class("track")
     assert len(tracks) == len(values)
     mishaps = sum(any("#foot-" in use.get("href") for use in track.iter(SVG + "use")) for track in tracks)
-    assert len(of_class("note")) == len(of_class("bandage")) == mishaps
+    assert len(cloth.of_class("note")) == len(cloth.of_class("bandage")) == mishaps
 
-    # A ridge shears its figures together, so those that are apart before the shear are apart after it.
-    ridges = of_class("ridge")
-    assert ridges[-1][-1].get("class") == "snake"
-    floor = 0
-    for ridge in ridges:
-        baseline = numbers(ridge.get("transform"))[5]
-        boxes = [extent(figure, shapes) for figure in ridge]
-        assert all(before[2] <= after[0] for before, after in zip(boxes, boxes[1:]))
-        assert baseline + min(box[1] for box in boxes) >= floor
-        floor = baseline + max(box[3] for box in boxes)
+    check_tracks_keep_apart(cloth)
+    check_all_is_in_sight(cloth)
 
 
 rng = random.Random(1)
 check([1])
+check([-1])
+check([280] * 30)
 check([rng.choice([-280, 280, 0, ""]) for _ in range(500)])
 check([7] * 1000)
 check([rng.choice(["", 900]) if rng.random() < 0.02 else rng.randint(-20, 20) for _ in range(20_000)])
