@@ -1,3 +1,5 @@
+import ./read_back { attribute, content, pieces_after, point }
+
 fn drawn(letter: Letter, length: Int?) -> Text {
   draw(Row { number: 2, label: "a very long label", cell: "<5>" }, letter, length).xml()
 }
@@ -32,4 +34,32 @@ test "every letter has a foot to refer to" {
 
 test "the knot at a hanging stem's tip lies over the foot" {
   expect drawn(:j, -5000).ends_with(`<use href="#knot" y="50.00"/>`)
+}
+
+// Which way each stroke of a foot goes, as the signs of its change across and down. A stroke's
+// first path is the line that it follows.
+fn strokes_of(letter: Letter) -> List<(Int, Int)> {
+  foot = pieces_after(definitions().xml(), "<g id=\"foot-{letter.name}\">")[0].cut_text("<g id=").0
+  var lines =
+    pieces_after(foot, ` d="M`).map(path => "{path.cut('"').0}").filter(path => not path.has('M'))
+  lines.dedup()
+  lines.map(line => {
+    corners = line.split('L').map(pair => point(pair))
+    (from, to) = (corners[0], corners[corners.size - 1])
+    (sign_of(to.x - from.x), sign_of(to.y - from.y))
+  })
+}
+
+fn sign_of(change: F64) -> Int { Int(change > 0.0) - Int(change < 0.0) }
+
+test "each foot has the shape of its letter" {
+  expect strokes_of(:o) == [(0, 0)]
+  expect strokes_of(:z) == [(1, 0), (-1, 1), (1, 0)]
+  expect strokes_of(:w) == [(1, 1), (1, -1), (1, 1), (1, -1)]
+}
+
+test "the value is on a line of its own, under the label" {
+  [label, value] = pieces_after(drawn(:j, 0), "<text") else panic("there are two captions")
+  expect (content(label), content(value)) == ("a very lon…", "&lt;5&gt;")
+  expect attribute(value, "y") - attribute(label, "y") >= 14.0
 }
