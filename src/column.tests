@@ -1,3 +1,5 @@
+import big { Integer }
+
 fn summary(file: Str, choices: Choices = Choices {}) -> Text {
   column = read(file, choices)
   "{column.title}: " + column.rows.map(row => "{row.label}={row.cell}").join(" ")
@@ -8,6 +10,26 @@ test "the columns are guessed" {
   expect summary("year,note,sales\n2025,wet,5\n2026,dry,6\n") == "sales: 2025=5 2026=6"
   expect summary("sales,month\n5,Jan\n6,\n") == "sales: Jan=5 row 3=6"
   expect summary("sales\n5\noops\n7") == "sales: row 2=5 row 3=oops row 4=7"
+}
+
+test "a column is guessed if at least half of its filled cells are numbers" {
+  expect summary("k,v,w\na,1,5\nb,x,6\n") == "v: a=1 b=x"
+  expect summary("k,v,w\na,1,5\nb,x,6\nc,y,7\n") == "w: a=5 b=6 c=7"
+
+  nothing = each("", "NA", "n/a", "Null", "-")
+  expect summary("k,v,w\na,1,5\nb,{nothing},6\nc,{nothing},7\n").starts_with("v: ")
+}
+
+test "numbers in column 1 are labeled by the first column of words" {
+  expect summary("v,w,k,l\n5,1,a,x\n6,2,b,y\n", Choices { values: "v" }) == "v: a=5 b=6"
+}
+
+test "a name is matched exactly, then in any case, then as a number" {
+  file = "k,V,v,v,2\na,1,2,3,4\n"
+  expect summary(file, Choices { values: "v" }) == "v: a=2"
+  expect summary(file, Choices { values: "V" }) == "V: a=1"
+  expect summary(file, Choices { values: "2" }) == "2: a=4"
+  expect summary(file, Choices { values: "4" }) == "v: a=3"
 }
 
 test "a column is chosen by its name or its number" {
@@ -61,4 +83,6 @@ test "every row comes through, in order" (cells: List<(Text, i16?)>) {
 
   column = read(writer.take_text(), Choices { values: "value", separator: ',' })
   expect column.rows.map(row => row.cell) == written
+  expect column.series.values
+    == cells.map(((_, value)) => value.map(number => Integer.from_int(number)))
 }

@@ -27,3 +27,9 @@ test "a fence is exact, and has the column's decimal mark" {
 test "values that a float would confuse don't repeat" {
   expect lines_of("100000000000000000001\n100000000000000000002\n100000000000000000003") == ["JJJ"]
 }
+
+test "a cause keeps the whole of a long label" {
+  label = "x".repeat(500)
+  expect lines_of("k,v\n{label},1\nb,1\nc,1\n")[2]
+    == "Z b (row 3): Dozed off: it's 1 for 3 rows running, {label} to c."
+}

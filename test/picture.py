@@ -129,10 +129,37 @@ def check_all_is_in_sight(cloth):
             assert name in defined
 
 
-def check(values):
-    csv = "day,value\n" + "".join(f"<day {at} & night>,{value}\n" for at, value in enumerate(values))
-    svg = subprocess.run([os.environ["PROGRAM"]], input=csv.encode(), stdout=subprocess.PIPE, check=True)
-    cloth = Cloth(svg.stdout)
+def check_it_tells_the_story(cloth, printed):
+    letters, *explanations = printed.decode().split("\n")[:-1]
+    assert "".join(map(letter_of, cloth.of_class("track"))) == letters
+
+    # A line of a note may end inside a long word, so spaces can't be compared.
+    for note, explanation in zip(cloth.of_class("note"), explanations, strict=True):
+        heading, cause = (
+            "".join(line.text or "" for line in note if line.get("class") == style)
+            for style in ("heading", "cause")
+        )
+        assert f"{letter_of(note)}{heading}:{cause}".replace(" ", "") == explanation.replace(" ", "")
+
+
+def letter_of(element):
+    feet = {"#foot-o": "O", "#foot-z": "Z", "#foot-w": "W", "#foot-dent": "_"}
+    return "".join(feet.get(use.get("href"), "") for use in element.iter(SVG + "use")) or "J"
+
+
+def quoted(cell):
+    return '"' + str(cell).replace('"', '""') + '"'
+
+
+def check(values, label=lambda at: f"<day {at} & night>", title="value"):
+    rows = [("day", title)] + [(label(at), value) for at, value in enumerate(values)]
+    csv = "".join(f"{quoted(first)},{quoted(second)}\n" for first, second in rows)
+
+    def run(*options):
+        command = [os.environ["PROGRAM"], "--column", "2", "--separator", "comma", *options]
+        return subprocess.run(command, input=csv.encode(), stdout=subprocess.PIPE, check=True).stdout
+
+    cloth = Cloth(run())
 
     tracks = cloth.of_class("track")
     assert len(tracks) == len(values)
@@ -141,6 +168,7 @@ def check(values):
 
     check_tracks_keep_apart(cloth)
     check_all_is_in_sight(cloth)
+    check_it_tells_the_story(cloth, run("--letters"))
 
 
 rng = random.Random(1)
@@ -150,3 +178,8 @@ check([280] * 30)
 check([rng.choice([-280, 280, 0, ""]) for _ in range(500)])
 check([7] * 1000)
 check([rng.choice(["", 900]) if rng.random() < 0.02 else rng.randint(-20, 20) for _ in range(20_000)])
+
+# Each of these is a label, a cell and the column's name.
+for hostile in ["</text></svg>", "]]><!--", "&amp;&#0;", "'\" x=\"", "\0\x1b\x7f", "a\r\nb\t", "W" * 9]:
+    text = hostile * 30
+    check([1, 2, 3, 900, 4, 4, 4, text, ""], label=lambda at: text, title=text)
