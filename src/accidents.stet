@@ -64,13 +64,47 @@ spec fn is_step(values: [Integer?], at: Int, step: Step) -> Bool {
   }
 }
 
+// Whether `number` would be at the index `rank`, if the numbers were sorted.
+spec fn has_rank(number: Int, numbers: [Integer], rank: Int) -> Bool {
+  numbers.count(other => other.value() < number) <= rank
+    and rank < numbers.count(other => other.value() <= number)
+}
+
+spec fn ranked(numbers: [Integer], rank: Int) -> Int {
+  opaque
+  at = numbers.find_where(number => has_rank(number.value(), numbers, rank)) else return 0
+  numbers[at].value()
+}
+
+// Four times a spreadsheet's QUARTILE: the number that's `which` quarters of the way along.
+spec fn quartile(numbers: [Integer], which: Int) -> Int {
+  position = (numbers.size - 1) * which
+  below = ranked(numbers, position / 4)
+  4 * below + (ranked(numbers, position / 4 + 1) - below) * (position % 4)
+}
+
+// The fences are in eighths, so 3 times a distance in quarters is 1.5 times that distance.
+spec fn high_fence(numbers: [Integer]) -> Int {
+  2 * quartile(numbers, 3) + 3 * (quartile(numbers, 3) - quartile(numbers, 1))
+}
+
+spec fn low_fence(numbers: [Integer]) -> Int {
+  2 * quartile(numbers, 1) - 3 * (quartile(numbers, 3) - quartile(numbers, 1))
+}
+
+spec fn numbers_in(values: [Integer?]) -> [Integer] { values.filter_map(value => value) }
+
 // Whether the values bear out what a mark says of its row.
 spec fn is_borne_out(mark: Mark, values: [Integer?], at: Int) -> Bool {
   match mark {
     :missing => values[at] is none
     :stride => values[at] is not none
-    :too_high(fence) => values[at] is some(number) and 8 * number.value() > fence.value()
-    :too_low(fence) => values[at] is some(number) and 8 * number.value() < fence.value()
+    :too_high(fence) => values[at] is some(number)
+      and 8 * number.value() > fence.value()
+      and fence.value() == high_fence(numbers_in(values))
+    :too_low(fence) => values[at] is some(number)
+      and 8 * number.value() < fence.value()
+      and fence.value() == low_fence(numbers_in(values))
     :repeat(run) => values[at] is not none
       and run.first <= at < run.end
       and run.end - run.first >= 3
@@ -124,10 +158,21 @@ fn step_into(values: [Integer?], at: Size) -> Step {
 
 // The fences stand one and a half times the quartiles' distance beyond each quartile.
 fn find_fences(take numbers: List<Integer>) -> Fences? {
+  claim (result is none) == (old numbers).is_empty()
+  claim if result is some(fences) {
+    fences.low.value() == low_fence(old numbers) and fences.high.value() == high_fence(old numbers)
+  }
+
   if numbers.is_empty() { return none }
   numbers.sort_with((a, b) => a.compare(b) < 0)
+  prove every rank, number in numbers { number.value() == ranked(old numbers, rank) } by {
+    sorting_ranks(numbers, old numbers, rank)
+  }
+
   lower = quartile_in_quarters(numbers, 1)
   upper = quartile_in_quarters(numbers, 3)
+  prove lower.value() == quartile(old numbers, 1)
+  prove upper.value() == quartile(old numbers, 3)
   margin = upper.sub(lower).mul_int(3)
   Fences { low: lower.mul_int(2).sub(margin), high: upper.mul_int(2).add(margin) }
 }
@@ -183,4 +228,25 @@ fn reversal(steps: [Step], at: Size) -> Mark? {
   } else {
     none
   }
+}
+
+proof fn sorting_ranks(sorted: [Integer], numbers: [Integer], rank: Int) {
+  require is_permutation(sorted, numbers), 0 <= rank < sorted.size
+  require sorted.sorted((a, b) => a.value() < b.value())
+  claim sorted[rank].value() == ranked(numbers, rank)
+
+  prove every number in numbers {
+    has_rank(number.value(), numbers, rank) == (number.value() == sorted[rank].value())
+  } by {
+    counts_when_sorted(sorted, rank, number.value())
+    prove has_rank(number.value(), numbers, rank) == has_rank(number.value(), sorted, rank)
+  }
+
+  prove any number in numbers { identical(number, sorted[rank]) }
+}
+
+proof fn counts_when_sorted(sorted: [Integer], rank: Int, limit: Int) {
+  require 0 <= rank < sorted.size, sorted.sorted((a, b) => a.value() < b.value())
+  claim (sorted[rank].value() < limit) == (rank < sorted.count(other => other.value() < limit))
+  claim (sorted[rank].value() <= limit) == (rank < sorted.count(other => other.value() <= limit))
 }
