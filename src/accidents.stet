@@ -51,17 +51,61 @@ pub fn Mark.letter(self) -> Letter {
 // Tukey's fences, in eighths of the values' unit, which makes them exact.
 data Fences { low: Integer, high: Integer }
 
-spec fn is_step(values: [Integer?], at: Int, step: Step) -> Bool {
+spec fn step_at(values: [Integer?], at: Int) -> Step {
   if 1 <= at < values.size and values[at - 1] is some(before) and values[at] is some(after) {
-    match step {
-      :rise => before.value() < after.value()
-      :fall => before.value() > after.value()
-      :level => before.value() == after.value()
-      :gap => false
+    if before.value() < after.value() {
+      :rise
+    } else if before.value() > after.value() {
+      :fall
+    } else {
+      :level
     }
   } else {
-    step is :gap
+    :gap
   }
+}
+
+spec fn steps_of(values: [Integer?]) -> [Step] {
+  claim result.size == values.size and every at, step in result { step == step_at(values, at) }
+
+  range_list(0, values.size).map(at => step_at(values, at))
+}
+
+// How many moves in `direction` lead up to the row `at`, with nothing but level rows between them.
+spec fn moves_before(steps: [Step], at: Int, direction: Step) -> Int {
+  decreases at
+
+  step = steps.get(at - 1) else return 0
+  if step == direction {
+    moves_before(steps, at - 1, direction) + 1
+  } else if step is :level {
+    moves_before(steps, at - 1, direction)
+  } else {
+    0
+  }
+}
+
+// The first step after the row `at` that isn't level. The end of the column is a gap.
+spec fn next_move(steps: [Step], at: Int) -> Step {
+  decreases steps.size - at
+
+  step = steps.get(at + 1) else return :gap
+  if step is :level { next_move(steps, at + 1) } else { step }
+}
+
+// The row moves against three or more moves in `direction`, and the next move doesn't resume them.
+spec fn reverses(steps: [Step], at: Int, direction: Step) -> Bool {
+  (direction, steps[at]) is (:rise, :fall) | (:fall, :rise)
+    and moves_before(steps, at, direction) >= 3
+    and next_move(steps, at) != direction
+}
+
+// Whether the trend is the whole of the one that ends just before the row `at`.
+spec fn is_whole_trend(trend: Trend, steps: [Step], at: Int) -> Bool {
+  trend.first + 3 < at
+    and steps[trend.first] != trend.direction
+    and steps[trend.first] != :level
+    and every row in trend.first + 1..at { steps[row] == trend.direction or steps[row] is :level }
 }
 
 // Whether `number` would be at the index `rank`, if the numbers were sorted.
@@ -96,6 +140,7 @@ spec fn numbers_in(values: [Integer?]) -> [Integer] { values.filter_map(value =>
 
 // Whether the values bear out what a mark says of its row.
 spec fn is_borne_out(mark: Mark, values: [Integer?], at: Int) -> Bool {
+  steps = steps_of(values)
   match mark {
     :missing => values[at] is none
     :stride => values[at] is not none
@@ -106,15 +151,10 @@ spec fn is_borne_out(mark: Mark, values: [Integer?], at: Int) -> Bool {
       and 8 * number.value() < fence.value()
       and fence.value() == low_fence(numbers_in(values))
     :repeat(run) => values[at] is not none
-      and run.first <= at < run.end
+      and run.first <= at < run.end <= steps.size
       and run.end - run.first >= 3
-      and every row in run.first + 1..run.end { is_step(values, row, :level) }
-    :reversal(trend) => trend.first + 3 < at
-      and is_step(values, at, if trend.direction is :rise { :fall } else { :rise })
-      and trend.direction is :rise | :fall
-      and every row in trend.first + 1..at {
-        is_step(values, row, trend.direction) or is_step(values, row, :level)
-      }
+      and every row in run.first + 1..run.end { steps[row] is :level }
+    :reversal(trend) => reverses(steps, at, trend.direction) and is_whole_trend(trend, steps, at)
   }
 }
 
@@ -125,10 +165,11 @@ pub fn walk(values: [Integer?]) -> List<Mark> {
 
   fences = find_fences(values.filter_map(value => value))
   steps = List.filled_by(values.size, at => step_into(values, at))
+  prove steps == steps_of(values)
   var marks = List<Mark>(), run = Run { first: 0, end: 0 }
   for at, value in values {
-    invariant marks.size == at and run.first <= at <= run.end
-    invariant every row in run.first + 1..run.end { is_step(values, row, :level) }
+    invariant marks.size == at and run.first <= at <= run.end <= steps.size
+    invariant every row in run.first + 1..run.end { steps[row] is :level }
     invariant every row, mark in marks { is_borne_out(mark, values, row) }
 
     if at == run.end { run = run_from(steps, at) }
@@ -148,7 +189,7 @@ pub fn walk(values: [Integer?]) -> List<Mark> {
 }
 
 fn step_into(values: [Integer?], at: Size) -> Step {
-  claim is_step(values, at, result)
+  claim result == step_at(values, at)
 
   if at == 0 { return :gap }
   (some(before), some(after)) = (values[at - 1], values[at]) else return :gap
@@ -195,9 +236,15 @@ fn outlier(value: Integer, fences: Fences) -> Mark? {
 fn run_from(steps: [Step], first: Size) -> Run {
   claim result.first == first < result.end
   claim every row in first + 1..result.end { row < steps.size and steps[row] is :level }
+  claim next_move(steps, first) == (steps.get(result.end) else :gap)
 
   var end = first + 1
-  while end < steps.size and steps[end] is :level { end += 1 }
+  while end < steps.size and steps[end] is :level {
+    invariant next_move(steps, first) == next_move(steps, end - 1)
+
+    end += 1
+  }
+
   Run { first, end }
 }
 
@@ -207,6 +254,13 @@ fn doze(run: Run) -> Mark? {
 
 // A row reverses a trend if it moves against it, unless the next move takes the trend up again.
 fn reversal(steps: [Step], at: Size) -> Mark? {
+  claim (result is not none) == (reverses(steps, at, :rise) or reverses(steps, at, :fall))
+  claim if result is some(mark) {
+    mark is :reversal(trend)
+      and reverses(steps, at, trend.direction)
+      and is_whole_trend(trend, steps, at)
+  }
+
   direction: Step = match steps[at] {
     :rise => :fall
     :fall => :rise
@@ -216,6 +270,8 @@ fn reversal(steps: [Step], at: Size) -> Mark? {
   var first = at - 1, moves = 0
   while steps[first] == direction or steps[first] is :level {
     invariant 0 <= moves <= at - 1 - first
+    invariant moves_before(steps, at, direction)
+      == moves + moves_before(steps, first + 1, direction)
     invariant every row in first + 1..at { steps[row] == direction or steps[row] is :level }
 
     if steps[first] == direction { moves += 1 }
