@@ -138,6 +138,30 @@ spec fn low_fence(numbers: [Integer]) -> Int {
 
 spec fn numbers_in(values: [Integer?]) -> [Integer] { values.filter_map(value => value) }
 
+// Whether the row is one of three in a row that are equal.
+spec fn is_in_repeat(steps: [Step], at: Int) -> Bool {
+  any middle in at - 1..=at + 1 {
+    steps.get(middle) is some(:level) and steps.get(middle + 1) is some(:level)
+  }
+}
+
+// The table in README.md, where the first line that fits wins.
+pub spec fn letter_due(values: [Integer?], at: Int) -> Letter {
+  some(number) = values[at] else return :dent
+  (numbers, steps) = (numbers_in(values), steps_of(values))
+  if not (low_fence(numbers) <= 8 * number.value() <= high_fence(numbers)) { return :o }
+  if reverses(steps, at, :rise) or reverses(steps, at, :fall) { return :w }
+  if is_in_repeat(steps, at) { :z } else { :j }
+}
+
+// Whether the run is all of the equal rows around the row `at`.
+spec fn is_whole_run(run: Run, steps: [Step], at: Int) -> Bool {
+  run.first <= at < run.end <= steps.size
+    and steps[run.first] != :level
+    and steps.get(run.end) is not some(:level)
+    and every row in run.first + 1..run.end { steps[row] is :level }
+}
+
 // Whether the values bear out what a mark says of its row.
 spec fn is_borne_out(mark: Mark, values: [Integer?], at: Int) -> Bool {
   steps = steps_of(values)
@@ -150,10 +174,8 @@ spec fn is_borne_out(mark: Mark, values: [Integer?], at: Int) -> Bool {
     :too_low(fence) => values[at] is some(number)
       and 8 * number.value() < fence.value()
       and fence.value() == low_fence(numbers_in(values))
-    :repeat(run) => values[at] is not none
-      and run.first <= at < run.end <= steps.size
-      and run.end - run.first >= 3
-      and every row in run.first + 1..run.end { steps[row] is :level }
+    :repeat(run) =>
+      values[at] is not none and is_whole_run(run, steps, at) and run.end - run.first >= 3
     :reversal(trend) => reverses(steps, at, trend.direction) and is_whole_trend(trend, steps, at)
   }
 }
@@ -161,6 +183,7 @@ spec fn is_borne_out(mark: Mark, values: [Integer?], at: Int) -> Bool {
 // A row that has several causes gets the rarest: O, then W, then Z.
 pub fn walk(values: [Integer?]) -> List<Mark> {
   claim result.size == values.size
+  claim every at, mark in result { mark.letter() == letter_due(values, at) }
   claim every at, mark in result { is_borne_out(mark, values, at) }
 
   fences = find_fences(values.filter_map(value => value))
@@ -169,10 +192,14 @@ pub fn walk(values: [Integer?]) -> List<Mark> {
   var marks = List<Mark>(), run = Run { first: 0, end: 0 }
   for at, value in values {
     invariant marks.size == at and run.first <= at <= run.end <= steps.size
-    invariant every row in run.first + 1..run.end { steps[row] is :level }
+    invariant at == run.end or is_whole_run(run, steps, at)
+    invariant steps.get(run.end) is not some(:level)
+    invariant every row, mark in marks { mark.letter() == letter_due(values, row) }
     invariant every row, mark in marks { is_borne_out(mark, values, row) }
 
     if at == run.end { run = run_from(steps, at) }
+    prove is_whole_run(run, steps, at)
+    prove is_in_repeat(steps, at) == (run.end - run.first >= 3)
     marks.push(
       if value is some(number) {
         outlier(number, fences else panic("a value is there"))
@@ -236,6 +263,7 @@ fn outlier(value: Integer, fences: Fences) -> Mark? {
 fn run_from(steps: [Step], first: Size) -> Run {
   claim result.first == first < result.end
   claim every row in first + 1..result.end { row < steps.size and steps[row] is :level }
+  claim steps.get(result.end) is not some(:level)
   claim next_move(steps, first) == (steps.get(result.end) else :gap)
 
   var end = first + 1
