@@ -74,6 +74,7 @@ spec fn steps_of(values: [Integer?]) -> [Step] {
 // How many moves in `direction` lead up to the row `at`, with nothing but level rows between them.
 spec fn moves_before(steps: [Step], at: Int, direction: Step) -> Int {
   decreases at
+  claim result == 0 or steps.has(direction)
 
   step = steps.get(at - 1) else return 0
   if step == direction {
@@ -162,6 +163,12 @@ spec fn is_whole_run(run: Run, steps: [Step], at: Int) -> Bool {
     and every row in run.first + 1..run.end { steps[row] is :level }
 }
 
+// Whether at least half of the numbers are below this one, or at least half are above it.
+spec fn stands_out(number: Integer, numbers: [Integer]) -> Bool {
+  2 * numbers.count(other => other.value() < number.value()) >= numbers.size
+    or 2 * numbers.count(other => other.value() <= number.value()) <= numbers.size
+}
+
 // Whether the values bear out what a mark says of its row.
 spec fn is_borne_out(mark: Mark, values: [Integer?], at: Int) -> Bool {
   steps = steps_of(values)
@@ -185,6 +192,13 @@ pub fn walk(values: [Integer?]) -> List<Mark> {
   claim result.size == values.size
   claim every at, mark in result { mark.letter() == letter_due(values, at) }
   claim every at, mark in result { is_borne_out(mark, values, at) }
+
+  // Wherever the fences stand, a value that most rows share is never called an outlier.
+  claim every at, mark in result {
+    if mark.letter() is :o {
+      values[at] is some(number) and stands_out(number, numbers_in(values))
+    }
+  }
 
   fences = find_fences(values.filter_map(value => value))
   steps = List.filled_by(values.size, at => step_into(values, at))
@@ -231,6 +245,13 @@ fn find_fences(take numbers: List<Integer>) -> Fences? {
     fences.low.value() == low_fence(old numbers) and fences.high.value() == high_fence(old numbers)
   }
 
+  claim if result is some(fences) {
+    every number in old numbers {
+      fences.low.value() <= 8 * number.value() <= fences.high.value()
+        or stands_out(number, old numbers)
+    }
+  }
+
   if numbers.is_empty() { return none }
   numbers.sort_with((a, b) => a.compare(b) < 0)
   prove every rank, number in numbers { number.value() == ranked(old numbers, rank) } by {
@@ -241,6 +262,17 @@ fn find_fences(take numbers: List<Integer>) -> Fences? {
   upper = quartile_in_quarters(numbers, 3)
   prove lower.value() == quartile(old numbers, 1)
   prove upper.value() == quartile(old numbers, 3)
+  prove lower.value() <= upper.value() by { cases (numbers.size - 1) % 4 }
+  prove lower.value() <= 4 * numbers[numbers.size / 2].value()
+  prove 4 * numbers[(numbers.size - 1) / 2].value() <= upper.value()
+  prove every number in old numbers {
+    lower.value() <= 4 * number.value() <= upper.value() or stands_out(number, old numbers)
+  } by {
+    counts_when_sorted(numbers, numbers.size / 2, number.value())
+    counts_when_sorted(numbers, (numbers.size - 1) / 2, number.value())
+    prove stands_out(number, old numbers) == stands_out(number, numbers)
+  }
+
   margin = upper.sub(lower).mul_int(3)
   Fences { low: lower.mul_int(2).sub(margin), high: upper.mul_int(2).add(margin) }
 }
@@ -333,4 +365,11 @@ proof fn counts_when_sorted(sorted: [Integer], rank: Int, limit: Int) {
   require 0 <= rank < sorted.size, sorted.sorted((a, b) => a.value() < b.value())
   claim (sorted[rank].value() < limit) == (rank < sorted.count(other => other.value() < limit))
   claim (sorted[rank].value() <= limit) == (rank < sorted.count(other => other.value() <= limit))
+}
+
+// A column that never falls, or never rises, has no W, whatever its gaps and repeats.
+pub proof fn one_way_never_skids(values: [Integer?], at: Size) {
+  require at < values.size
+  require not steps_of(values).has(:fall) or not steps_of(values).has(:rise)
+  claim letter_due(values, at) != :w
 }

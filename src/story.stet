@@ -14,8 +14,12 @@ pub type Story {
 }
 
 pub fn tell(take column: Column) -> Story {
+  claim identical(result.column, old column)
   claim result.letters.size == (old column).rows.size
   claim result.letters == accidents.walk((old column).series.values).map(mark => mark.letter())
+  claim every at, letter in result.letters {
+    letter == accidents.letter_due(result.column.series.values, at)
+  }
 
   // Each accident is explained under its own row's label, and nothing else is.
   claim result.mishaps.size == result.letters.count(letter => letter != :j)
