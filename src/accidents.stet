@@ -189,6 +189,7 @@ spec fn is_borne_out(mark: Mark, values: [Integer?], at: Int) -> Bool {
 
 // A row that has several causes gets the rarest: O, then W, then Z.
 pub fn walk(values: [Integer?]) -> List<Mark> {
+  claim never panics
   claim result.size == values.size
   claim every at, mark in result { mark.letter() == letter_due(values, at) }
   claim every at, mark in result { is_borne_out(mark, values, at) }
