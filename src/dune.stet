@@ -20,7 +20,33 @@ const side_margin = 24
 // `left` and `right` are the room that the figures lean into, beside the layout.
 pub type Dune { lengths: List<Int?>, layout: Layout, left: Size, right: Size }
 
+// Whether the later track is a whole lane to the right of the earlier, or so far below it that
+// their stems can't meet, however the ridges ripple.
+spec fn are_stems_apart(dune: Dune, earlier: Int, later: Int) -> Bool {
+  (here, there) = (dune.layout.spots[earlier], dune.layout.spots[later])
+  hanging = max(-(dune.lengths[earlier] else 0), 0)
+  standing = max(dune.lengths[later] else 0, 0)
+  (here.baseline == there.baseline and here.left + track.lane_width <= there.left)
+    or hanging + standing < (there.baseline - here.baseline - 2 * ripple_height) * stems.per_pixel
+}
+
 pub fn plan(story: Story) -> Dune {
+  claim result.lengths == stems.measure(story.column.series.values).lengths
+  claim result.layout.spots.size == result.lengths.size + 1
+  claim every later in 0..result.lengths.size {
+    every earlier in 0..later { are_stems_apart(result, earlier, later) }
+  }
+
+  // The last spot is the snake's, with room for a body that wears all of its bandages.
+  claim every at, length in result.lengths {
+    layout.is_clear_of(
+      with_ripple(track.figure(length)),
+      result.layout.spots[at],
+      snake.figure(story.mishaps.size),
+      result.layout.spots[result.lengths.size],
+    )
+  }
+
   lengths = stems.measure(story.column.series.values).lengths
   var figures = lengths.map(length => with_ripple(track.figure(length)))
   figures.push(snake.figure(story.mishaps.size))

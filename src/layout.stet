@@ -17,12 +17,12 @@ pub data Ridge { first: Size, end: Size, baseline: Size }
 pub data Layout { spots: List<Spot>, ridges: List<Ridge>, width: Size, height: Size }
 
 // Whether the later figure is wholly to the right of the earlier on one ridge, or wholly below it.
-spec fn is_clear_of(earlier: Figure, here: Spot, later: Figure, there: Spot) -> Bool {
+pub spec fn is_clear_of(earlier: Figure, here: Spot, later: Figure, there: Spot) -> Bool {
   (here.baseline == there.baseline and here.left + earlier.width <= there.left)
     or here.baseline + earlier.drop <= there.baseline - later.rise
 }
 
-spec fn are_apart(figures: [Figure], spots: [Spot]) -> Bool {
+pub spec fn are_apart(figures: [Figure], spots: [Spot]) -> Bool {
   spots.size <= figures.size and every later in 0..spots.size {
     every earlier in 0..later {
       is_clear_of(figures[earlier], spots[earlier], figures[later], spots[later])
@@ -32,6 +32,10 @@ spec fn are_apart(figures: [Figure], spots: [Spot]) -> Bool {
 
 pub fn arrange(figures: [Figure]) -> Layout {
   claim result.spots.size == figures.size and are_apart(figures, result.spots)
+  claim every at, spot in result.spots {
+    spot.left + figures[at].width <= result.width
+      and figures[at].rise <= spot.baseline <= result.height - figures[at].drop
+  }
 
   wrap_at = ridge_width(figures.sum(figure => figure.width))
   var layout = Layout { spots: [], ridges: [], width: 0, height: 0 }
@@ -39,6 +43,9 @@ pub fn arrange(figures: [Figure]) -> Layout {
     // What's placed is apart, and all of it is above where the next ridge begins.
     invariant are_apart(figures, layout.spots)
     invariant every at, spot in layout.spots { spot.baseline + figures[at].drop <= layout.height }
+    invariant every at, spot in layout.spots {
+      spot.left + figures[at].width <= layout.width and figures[at].rise <= spot.baseline
+    }
 
     first = layout.spots.size
     end = ridge_end(figures, first, wrap_at)
@@ -54,6 +61,11 @@ pub fn arrange(figures: [Figure]) -> Layout {
         } else {
           spot.baseline == baseline and spot.left + figures[done].width <= left
         }
+      }
+
+      invariant every done, spot in layout.spots {
+        spot.left + figures[done].width <= max(layout.width, left)
+          and figures[done].rise <= spot.baseline
       }
 
       layout.spots.push(Spot { left, baseline })

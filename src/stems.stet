@@ -10,6 +10,18 @@ pub const reach = 280 * per_pixel
 // A value of `span` would have a stem of `reach`. A negative length hangs below the ridge.
 pub data Stems { span: Integer, lengths: List<Int?> }
 
+// Whether `end` is zero or one of the values.
+spec fn is_reached(end: Int, values: [Integer?]) -> Bool {
+  end == 0 or any value in values { value is some(number) and number.value() == end }
+}
+
+// Whether `span` is the distance from zero, or from one of the values, to another of those.
+spec fn is_within_spread(span: Int, values: [Integer?]) -> Bool {
+  is_reached(span, values) or any value in values {
+    value is some(lowest) and is_reached(lowest.value() + span, values)
+  }
+}
+
 // Whether `length` is `value` to scale, rounded away from zero so that it keeps its sign.
 spec fn is_to_scale(length: Int, value: Int, span: Int) -> Bool {
   if value > 0 {
@@ -32,6 +44,10 @@ pub fn measure(values: [Integer?]) -> Stems {
     }
   }
 
+  // The scale is no coarser than it has to be, or every stem could be a speck and still be to
+  // scale.
+  claim is_within_spread(result.span.value(), values)
+
   span = span_of(values)
   Stems { span, lengths: values.map(value => value.map(number => length_of(number, span))) }
 }
@@ -42,9 +58,12 @@ fn span_of(values: [Integer?]) -> Integer {
     if value is some(number) { -result.value() <= number.value() <= result.value() }
   }
 
+  claim is_within_spread(result.value(), values)
+
   var lowest = Integer.from_int(0), highest = Integer.from_int(0)
   for at, value in values {
     invariant lowest.value() <= 0 <= highest.value()
+    invariant is_reached(lowest.value(), values) and is_reached(highest.value(), values)
     invariant every seen in values[..at] {
       if seen is some(number) { lowest.value() <= number.value() <= highest.value() }
     }
