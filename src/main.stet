@@ -8,6 +8,10 @@ import ./column
 import ./picture
 import ./story
 
+// The only change to any file is the save in `run`.
+claim never uses files except [files.read, io.save_or_print]
+claim never uses io.save_or_print except [run]
+
 // Turns a CSV column into an embroidered dune, where a sidewinder prints one track per row and
 // falls over whatever is odd.
 data Options {
@@ -62,6 +66,13 @@ fn read_input(input: Path?, output: Path?) -> List<u8> {
 }
 
 fn run(options: Options) {
+  // Nothing is saved until the output has been found not to be the file that was named.
+  claim before io.save_or_print(saved_at, _) {
+    if options.file?.path() is some(source) and saved_at is some(target) {
+      io.is_same_file(source, target) returned false
+    }
+  }
+
   output = options.out?.path()
   file = read_input(options.file?.path(), output) catch io.Error(e) { fail Failure.read_failed(e) }
   chosen = column.read(file, options.choices()) catch e { fail Failure.bad_data(e) }

@@ -22,6 +22,16 @@ printf '%s\n' 10 12 14 16 16 16 18 90 20 > in.csv
 expect_exit 0 "$PROGRAM" in.csv --letters
 expect_text out JJJZZZJOW
 
+# The input is safe under its other names too.
+ln -s in.csv soft.csv
+ln in.csv hard.csv
+cp in.csv before
+for names in 'in.csv -o soft.csv' 'soft.csv -o in.csv' 'in.csv -o hard.csv'; do
+  expect_exit 2 "$PROGRAM" $names
+  expect_text err '--out names the CSV file itself'
+  cmp in.csv before
+done
+
 expect_exit 2 "$PROGRAM" missing
 expect_text err 'no such file or folder'
 
