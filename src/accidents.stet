@@ -72,11 +72,14 @@ pub fn walk(values: [Integer?]) -> List<Mark> {
   prove steps == steps_of(values)
   var marks = List<Mark>(), run = Run { first: 0, end: 0 }
   for at, value in values {
+    // The marks so far are right, and `run` is this row's unless it has just ended.
+    invariant every row, mark in marks {
+      mark.letter() == letter_due(values, row) and is_borne_out(mark, values, row)
+    }
+
     invariant marks.size == at and run.first <= at <= run.end <= steps.size
     invariant at == run.end or is_whole_run(run, steps, at)
     invariant steps.get(run.end) is not some(:level)
-    invariant every row, mark in marks { mark.letter() == letter_due(values, row) }
-    invariant every row, mark in marks { is_borne_out(mark, values, row) }
 
     if at == run.end { run = run_from(steps, at) }
     prove is_whole_run(run, steps, at)
@@ -137,7 +140,6 @@ fn find_fences(take numbers: List<Integer>) -> Fences? {
   } by {
     counts_when_sorted(numbers, numbers.size / 2, number.value())
     counts_when_sorted(numbers, (numbers.size - 1) / 2, number.value())
-    prove stands_out(number, old numbers) == stands_out(number, numbers)
   }
 
   margin = upper.sub(lower).mul_int(3)

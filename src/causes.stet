@@ -154,10 +154,7 @@ proof fn sorting_ranks(sorted: [Integer], numbers: [Integer], rank: Int) {
     has_rank(number.value(), numbers, rank) == (number.value() == sorted[rank].value())
   } by {
     counts_when_sorted(sorted, rank, number.value())
-    prove has_rank(number.value(), numbers, rank) == has_rank(number.value(), sorted, rank)
   }
-
-  prove any number in numbers { identical(number, sorted[rank]) }
 }
 
 proof fn counts_when_sorted(sorted: [Integer], rank: Int, limit: Int) {

@@ -63,11 +63,6 @@ pub fn arrange(figures: [Figure]) -> Layout {
         }
       }
 
-      invariant every done, spot in layout.spots {
-        spot.left + figures[done].width <= max(layout.width, left)
-          and figures[done].rise <= spot.baseline
-      }
-
       layout.spots.push(Spot { left, baseline })
       left += figures[at].width
     }
