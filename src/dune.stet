@@ -37,7 +37,7 @@ pub fn plan(story: Story) -> Dune {
     every earlier in 0..later { are_stems_apart(result, earlier, later) }
   }
 
-  // The last spot is the snake's, with room for a body that wears all of its bandages.
+  // The last spot is the snake's, and it lies on no track.
   claim every at, length in result.lengths {
     layout.is_clear_of(
       with_ripple(track.figure(length)),
@@ -46,6 +46,13 @@ pub fn plan(story: Story) -> Dune {
       result.layout.spots[result.lengths.size],
     )
   }
+
+  // The layout holds each track, and a snake that's long enough for all of its bandages.
+  claim every at, length in result.lengths {
+    layout.holds(result.layout, at, with_ripple(track.figure(length)))
+  }
+
+  claim layout.holds(result.layout, result.lengths.size, snake.figure(story.mishaps.size))
 
   lengths = stems.measure(story.column.series.values).lengths
   var figures = lengths.map(length => with_ripple(track.figure(length)))

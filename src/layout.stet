@@ -22,7 +22,7 @@ pub spec fn is_clear_of(earlier: Figure, here: Spot, later: Figure, there: Spot)
     or here.baseline + earlier.drop <= there.baseline - later.rise
 }
 
-pub spec fn are_apart(figures: [Figure], spots: [Spot]) -> Bool {
+spec fn are_apart(figures: [Figure], spots: [Spot]) -> Bool {
   spots.size <= figures.size and every later in 0..spots.size {
     every earlier in 0..later {
       is_clear_of(figures[earlier], spots[earlier], figures[later], spots[later])
@@ -30,12 +30,16 @@ pub spec fn are_apart(figures: [Figure], spots: [Spot]) -> Bool {
   }
 }
 
+// Whether the figure is wholly inside the layout, when it stands on the spot `at`.
+pub spec fn holds(layout: Layout, at: Int, figure: Figure) -> Bool {
+  spot = layout.spots[at]
+  spot.left + figure.width <= layout.width
+    and figure.rise <= spot.baseline <= layout.height - figure.drop
+}
+
 pub fn arrange(figures: [Figure]) -> Layout {
   claim result.spots.size == figures.size and are_apart(figures, result.spots)
-  claim every at, spot in result.spots {
-    spot.left + figures[at].width <= result.width
-      and figures[at].rise <= spot.baseline <= result.height - figures[at].drop
-  }
+  claim every at, figure in figures { holds(result, at, figure) }
 
   wrap_at = ridge_width(figures.sum(figure => figure.width))
   var layout = Layout { spots: [], ridges: [], width: 0, height: 0 }
