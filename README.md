@@ -27,17 +27,36 @@ and a mishap 4 KB, and 100,000 rows take a few seconds.
 
 ## What's proved
 These hold for any numbers, once they've been read:
-- Each row gets one mark, which is a dent exactly when it has no number. A Z is in a run of three or
-  more equal values. An O is beyond the fence found for it, and a W moves against rows that never
-  moved its way.
-- The list of mishaps has each row that isn't a J, once and under its own label, and the snake is
-  given one bandage for each.
-- Every stem's length is its value on one scale, to a hundredth of a pixel, and keeps its sign.
-- The spaces that the layout gives to the tracks and the snake never overlap.
+- Each row gets exactly the letter that the table above gives it. So every accident has a cause, a
+  row with a cause is never a J, and O comes before W, and W before Z. src/causes.stet spells the
+  table out. Choosing the letters never panics.
+- An O carries the fence of the column's own quartiles, a Z the whole of its run, and a W the whole
+  of its trend. Putting those into words is only tested.
+- A value that most of the numbers equal is never an O, and a column that never falls, or never
+  rises, has no W.
+- The list of mishaps has each row that isn't a J, once, in order and under its own label. Given that
+  list, the snake makes one bandage for each, of the same letter.
+- Every stem's length is its value on one scale, to a hundredth of a pixel, and keeps its sign. The
+  scale is no coarser than it takes to fit the values and zero into 280 pixels.
+- The dune's plan gives each track a lane with room for its stem, and the snake the bed that it asks
+  for. Those spaces never overlap, and lie inside the layout.
+
+The proofs stop at those letters, lengths and spaces, and none is about the SVG that's drawn from
+them. They assume that `big` and the standard library keep their own claims.
+
+It's also proved that the tool changes no file but its output, and saves that only after
+`io.is_same_file` has said that it isn't the file that was named. That doesn't cover a file that's
+given as `< file`, or one that's moved while the tool runs.
 
 ## What's only tested
-- Reading the CSV and its numbers, and refusing to save over the file that was named.
-- Where the fences stand, how many moves make a trend, and that no O, W or Z is overlooked. Those are
-  compared with a plain model.
-- The wording of the notes, and the SVG itself: that it's well formed whatever the file holds, that
-  it has each stem, note and bandage, and that no track's stitches reach another's.
+- Reading the CSV and its numbers, the guesses, and the exit codes.
+- That the input is recognized under another name, such as a link.
+- The wording of the notes, and that the border shows all of each one, clear of the others.
+- That the SVG has each stem, foot and bandage, that each track starts on its ridge, that no track's
+  stitches reach another's, and that all of it is inside the frame. Text is measured as a monospace
+  font, so a viewer that takes a character from another font may draw it wider.
+- That the SVG is well formed, whatever the file holds.
+
+## What's checked as it runs
+Outside the choice of letters, the indexes and sums that the compiler couldn't prove safe are checked
+at run time. If one failed, the tool would exit with 101 before it saved anything.
