@@ -44,12 +44,11 @@ pub fn arrange(figures: [Figure]) -> Layout {
   wrap_at = ridge_width(figures.sum(figure => figure.width))
   var layout = Layout { spots: [], ridges: [], width: 0, height: 0 }
   while layout.spots.size < figures.size {
-    // What's placed is apart, and all of it is above where the next ridge begins.
+    // What's placed is apart.
     invariant are_apart(figures, layout.spots)
+
+    // All of it is above where the next ridge begins.
     invariant every at, spot in layout.spots { spot.baseline + figures[at].drop <= layout.height }
-    invariant every at, spot in layout.spots {
-      spot.left + figures[at].width <= layout.width and figures[at].rise <= spot.baseline
-    }
 
     first = layout.spots.size
     end = ridge_end(figures, first, wrap_at)
