@@ -40,6 +40,13 @@ test "it saves its output, but never over its input" with scenarios {
   })
 }
 
+test "it doesn't save over the file that it's given as standard input" with scenarios {
+  with_tool(() => {
+    expect run_command("-o sales.csv", input: sales).exit_code == 2
+    expect read_file("sales.csv") == sales
+  })
+}
+
 test "each kind of failure has its exit code" with scenarios {
   with_tool(() => {
     expect run_command("sales.csv -c profit -o out")
