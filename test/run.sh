@@ -22,14 +22,30 @@ printf '%s\n' 10 12 14 16 16 16 18 90 20 > in.csv
 expect_exit 0 "$PROGRAM" in.csv --letters
 expect_text out JJJZZZJOW
 
-# The input is safe under its other names too.
+# Each of these hands the file $1 to the tool, and has it save to $2.
+by_name() { "$PROGRAM" "$1" -o "$2"; }
+by_redirection() { "$PROGRAM" -o "$2" < "$1"; }
+by_dash() { "$PROGRAM" - -o "$2" < "$1"; }
+by_device() { "$PROGRAM" /dev/stdin -o "$2" < "$1"; }
+by_pipe() { cat "$1" | "$PROGRAM" -o "$2"; }
+
+# The input is safe however it arrives, and under any of its names. Another file is replaced, even
+# one of the same size.
 ln -s in.csv soft.csv
 ln in.csv hard.csv
 cp in.csv before
-for names in 'in.csv -o soft.csv' 'soft.csv -o in.csv' 'in.csv -o hard.csv'; do
-  expect_exit 2 "$PROGRAM" $names
-  expect_text err '--out names the CSV file itself'
-  cmp in.csv before
+for route in by_name by_redirection by_dash by_device by_pipe; do
+  for input in in.csv soft.csv hard.csv; do
+    for output in in.csv ./in.csv soft.csv hard.csv; do
+      expect_exit 2 $route $input $output
+      expect_text err '--out names the CSV file itself'
+      cmp $output before
+    done
+  done
+
+  tr 9 8 < in.csv > other.csv
+  expect_exit 0 $route in.csv other.csv
+  expect_text other.csv '<svg '
 done
 
 expect_exit 2 "$PROGRAM" missing
