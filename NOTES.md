@@ -16,7 +16,7 @@
 5. Every accident is explained in the border, with its row's label.
 6. The snake wears one bandage for each mishap.
 7. Nothing in the file can break the picture, and the picture is never saved over the file that was
-   named.
+   named, or over one that holds exactly what was read.
 
 ## Other rules
 - The default column is the first, after column 1, in which at least half of the filled cells are

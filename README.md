@@ -44,13 +44,13 @@ These hold for any numbers, once they've been read:
 The proofs stop at those letters, lengths and spaces, and none is about the SVG that's drawn from
 them. They assume that `big` and the standard library keep their own claims.
 
-It's also proved that the tool changes no file but its output, and saves that only after
-`io.is_same_file` has said that it isn't the file that was named. That doesn't cover a file that's
-given as `< file`, or one that's moved while the tool runs.
+It's also proved that the tool changes no file but its output, and saves that only after two checks:
+that it isn't the file that was named, and that it doesn't hold the same bytes as the input. Neither
+protects a file that another program changes on the way in, as in `sort a.csv | tmp/main -o a.csv`.
 
 ## What's only tested
 - Reading the CSV and its numbers, the guesses, and the exit codes.
-- That the input is recognized under another name, such as a link.
+- That those two checks recognize the input under another name, or as standard input.
 - The wording of the notes, and that the border shows all of each one, clear of the others.
 - That the SVG has each stem, foot and bandage, that each track starts on its ridge, that no track's
   stitches reach another's, and that all of it is inside the frame. Text is measured as a monospace

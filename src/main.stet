@@ -65,11 +65,26 @@ fn read_input(input: Path?, output: Path?) -> List<u8> {
   io.reader_or_stdin(input).read_all()
 }
 
+// Standard input has no name to compare, so the file that it came from is known by its contents.
+fn holds_input(target: Path, input: [u8]) -> Bool {
+  io.stat(target) is some(found)
+    and found.kind is :file
+    and found.size == input.size
+    and io.read(target) == input
+}
+
 fn run(options: Options) {
   // Nothing is saved until the output has been found not to be the file that was named.
   claim before io.save_or_print(saved_at, _) {
     if options.file?.path() is some(source) and saved_at is some(target) {
       io.is_same_file(source, target) returned false
+    }
+  }
+
+  // Nor until it has been found not to hold the data that's stitched.
+  claim before io.save_or_print(saved_at, _) {
+    if saved_at is some(target) {
+      any column.read(input, _) returned _ { holds_input(target, input) returned false }
     }
   }
 
@@ -79,6 +94,11 @@ fn run(options: Options) {
   tale = story.tell(chosen)
 
   result = if options.letters { as_plain_text(tale) } else { picture.embroider(tale) }
+  if output is some(target) {
+    is_input = holds_input(target, file) catch e { fail Failure.write_failed(e) }
+    if is_input { fail Failure.would_overwrite }
+  }
+
   io.save_or_print(output, add => add(result)) catch e { fail Failure.write_failed(e) }
 }
 
@@ -95,7 +115,7 @@ fn main() -> u8 {
   run(options) catch failure {
     return match failure {
       :bad_data(problem) => report_error(1, problem.message())
-      :would_overwrite => report_error(2, "--out names the CSV file itself")
+      :would_overwrite => report_error(2, "--out names the CSV file itself, or a copy of it")
       :read_failed(e) => report_error(2, "{e}")
       :write_failed(e) => report_error(3, "couldn't write the output: {e}")
     }

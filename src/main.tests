@@ -35,7 +35,8 @@ test "it saves its output, but never over its input" with scenarios {
     expect run_command("sales.csv -o out") == CommandResult {}
     expect run_command("sales.csv").stdout.starts_with("<svg ")
     expect read_file("out") == run_command("sales.csv").stdout
-    expect run_command("sales.csv -o ./sales.csv") == refusal(2, "--out names the CSV file itself")
+    expect run_command("sales.csv -o ./sales.csv")
+      == refusal(2, "--out names the CSV file itself, or a copy of it")
     expect read_file("sales.csv") == sales
   })
 }
