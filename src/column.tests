@@ -45,6 +45,20 @@ test "a number in the first row isn't lost as a header" {
   expect summary("Jan,\nFeb,6\n", Choices { has_header: false }) == "Column 2: Jan= Feb=6"
 }
 
+test "a column's number isn't mistaken for a value in the first row" {
+  expect summary("Jan,3,7\nFeb,4,8\n", Choices { values: "3" }) == "Column 3: Jan=7 Feb=8"
+  expect summary("1\n2\n", Choices { values: "1" }) == "Column 1: row 1=1 row 2=2"
+  expect summary("Jan,5,2\nFeb,4,8\n", Choices { values: "3", labels: "2" }) == "Column 3: 5=2 4=8"
+}
+
+test "naming the labels' column makes the first row a header" {
+  expect summary("shop,2026\nA,6\n", Choices { labels: "shop" }) == "2026: A=6"
+}
+
+test "NA in the first row is a missing value, and not the column's name" {
+  expect summary("Jan,NA\nFeb,6\n") == "Column 2: Jan=NA Feb=6"
+}
+
 test "a missing value in the first row isn't lost as a header" {
   expect summary("Jan,\nFeb,6\n") == "Column 2: Jan= Feb=6"
 }
