@@ -100,3 +100,49 @@ test "every row comes through, in order" (cells: List<(Text, i16?)>) {
   expect column.series.values
     == cells.map(((_, value)) => value.map(number => Integer.from_int(number)))
 }
+
+// Small numbers are also the numbers of columns.
+type Digit = Int where 0 <= it <= 4
+type Cell = digit(Digit) | empty | na | dash
+type Sheet = List<[Cell; 3]> where it.size > 0
+
+fn Cell.written(self) -> Text {
+  match self {
+    :digit(digit) => "{digit}"
+    :empty => ""
+    :na => "NA"
+    :dash => "-"
+  }
+}
+
+fn file_of(sheet: Sheet) -> Text {
+  sheet.map(row => row.map(cell => cell.written()).join(",") + "\n").join("")
+}
+
+// Expects each row of the sheet once, with its value and its label from the right columns.
+fn expect_rows(column: Column, sheet: Sheet, value_at: Size, label_at: Size) {
+  expect column.rows.map(row => row.cell) == sheet.map(row => row[value_at].written())
+  for at, row in column.rows {
+    label = sheet[at][label_at].written()
+    expect row.label == if label.is_empty() { "row {row.number}" } else { label }
+  }
+}
+
+test "with no header, a column's number gives all of that column" (sheet: Sheet) {
+  (value_at, label_at) = (each(0..3), each(0..3))
+  choices = Choices {
+    values: "{value_at + 1}",
+    labels: "{label_at + 1}",
+    has_header: each(none, some(false)),
+  }
+
+  expect_rows(read(file_of(sheet), choices), sheet, value_at, label_at)
+}
+
+test "a header isn't stitched, if either column is chosen by its name" (sheet: Sheet) {
+  name: Text = each("sales", "2026", "NA")
+  (values, labels) = each((name, "1"), (name, "shop"), ("2", "shop"))
+  column = read("shop,{name},cost\n" + file_of(sheet), Choices { values, labels })
+  expect column.title == name
+  expect_rows(column, sheet, 1, 0)
+}
