@@ -23,10 +23,11 @@
   numbers, or else column 1. Words such as NA and null don't count as filled.
 - Labels come from column 1, or from the first column of words if the values are in column 1. A row
   with no label is called by its number, as a spreadsheet shows it.
-- The first row is a header unless its cell in the stitched column is empty or a number. It's also a
-  header if `--column` gave that cell as the name.
-- A column's name is matched exactly, then in any case, and only then taken for a number. Of two
-  columns with one name, the first is used.
+- The first row is a header if `--column` or `--label` gives anything but a column's number, or if
+  the stitched column starts with a word. A word such as NA only counts if another column of numbers
+  starts with an ordinary one.
+- Under a header, a column's name is matched exactly, then in any case, and only then taken for a
+  number. With no header, the number comes first. Of two columns with one name, the first is used.
 - A blank line between the rows of a one-column file is a missing value. Other blank lines are
   skipped.
 - A short row's last cells are empty. A row with more filled cells than the first row has room for is

@@ -56,22 +56,13 @@ pub fn read(file: [u8], choices: Choices) -> Column {
   records = read_records(text, separator) catch csv.ParseError(e) { fail Problem.malformed(e) }
   first = records.first() else fail Problem.no_rows
 
-  value_at = if choices.values is some(wanted) {
-    find_column(first, wanted)
-  } else {
-    guess_values(records)
-  }
-
+  has_header = choices.has_header else guess_header(records, choices)
+  value_at = find_values(records, choices, has_header)
   label_at = if choices.labels is some(wanted) {
-    some(find_column(first, wanted))
+    some(find_column(first, wanted, has_header))
   } else {
     guess_labels(records, value_at)
   }
-
-  // A number or nothing at the top of the column is data, unless the user called the column by it.
-  top = first.cell(value_at)
-  is_named = choices.values is some(wanted) and find_name(first, wanted) is not none
-  has_header = choices.has_header else (is_named or not (top.is_empty() or numbers.is_number(top)))
 
   rows = records[if has_header { 1 } else { 0 }..].map(record => record.row(value_at, label_at))
   if rows.is_empty() { fail Problem.no_rows }
@@ -81,6 +72,7 @@ pub fn read(file: [u8], choices: Choices) -> Column {
     fail Problem.out_of_range(rows[e.at].number)
   }
 
+  top = first.cell(value_at)
   title = if has_header and not top.is_empty() { visible(top) } else { "Column {value_at + 1}" }
   Column { title, rows, series }
 }
@@ -149,11 +141,43 @@ fn find_name(first: Record, wanted: Str) -> Size? {
   first.cells.find(name) else first.cells.find_where(cell => unicode.equals_no_case(cell, name))
 }
 
-fn find_column(first: Record, wanted: Str) -> Size {
-  if find_name(first, wanted) is some(at) { return at }
-  if wanted.to_int() is some(number) and 1 <= number <= first.cells.size { return number - 1 }
-  fail Problem.no_such_column(wanted, first.cells)
+fn find_number(first: Record, wanted: Str) -> Size? {
+  number = try wanted.to_int()
+  if 1 <= number <= first.cells.size { number - 1 } else { none }
 }
+
+// A 3 in the first row is only a name if that row is a header.
+fn find_column(first: Record, wanted: Str, has_header: Bool) -> Size {
+  (named, numbered) = (find_name(first, wanted), find_number(first, wanted))
+  found = if has_header { named else numbered } else { numbered else named }
+  found else fail Problem.no_such_column(wanted, first.cells)
+}
+
+fn find_values(records: [Record], choices: Choices, has_header: Bool) -> Size {
+  wanted = choices.values else return guess_values(records)
+  find_column(records[0], wanted, has_header)
+}
+
+fn guess_header(records: [Record], choices: Choices) -> Bool {
+  first = records[0]
+  for choice in [choices.values, choices.labels] {
+    // What isn't a column's number has to be its name.
+    if choice is some(wanted) and find_number(first, wanted) is none { return true }
+  }
+
+  top = first.cell(find_values(records, choices, has_header: false))
+  if top.is_empty() or numbers.is_number(top) { return false }
+  if is_word(top) { return true }
+
+  // NA may be a missing value or North America, so see if other columns of numbers have names.
+  for at, cell in first.cells {
+    if is_word(cell) and is_mostly_numbers(records, at) { return true }
+  }
+
+  false
+}
+
+fn is_word(cell: Str) -> Bool { not numbers.is_blank(cell) and not numbers.is_number(cell) }
 
 // The first column is the last resort, since numbers there are usually years or ids.
 fn guess_values(records: [Record]) -> Size {

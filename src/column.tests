@@ -59,6 +59,10 @@ test "NA in the first row is a missing value, and not the column's name" {
   expect summary("Jan,NA\nFeb,6\n") == "Column 2: Jan=NA Feb=6"
 }
 
+test "NA is a name if another column of numbers has one" {
+  expect summary("month,NA,EU\nJan,5,6\n") == "NA: Jan=5"
+}
+
 test "a missing value in the first row isn't lost as a header" {
   expect summary("Jan,\nFeb,6\n") == "Column 2: Jan= Feb=6"
 }
