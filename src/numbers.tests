@@ -11,6 +11,11 @@ expect plainly(["12", "-3.50", "+.5", "1.5e3", "2E-3", "-0", "007"]) == "12 -3.5
 expect plainly(["$1,200.50", "-£5", "€-5", "12 %", "(40)", "−7", "1 000"])
   == "1200.5 -5 -5 12 -40 -7 1000"
 
+test "a loss may have its currency symbol first" {
+  expect plainly(["$(40.00)", "$ (1,200.00)", "$-1,200.50"]) == "-40 -1200 -1200.5"
+  expect plainly(["€ -1.200,50", "(40) €"]) == "-1200.5 -40"
+}
+
 test "a cell that isn't a number is never read as one" {
   cell: Text = each(
     "",
