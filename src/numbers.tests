@@ -63,6 +63,26 @@ test "a written number reads back the same" (units: Int, places: u8, mark: Decim
     == Integer.from_int(units)
 }
 
+test "a sign, a unit and groups of digits go together in any way" (cents: u32, mark: DecimalMark) {
+  amount = format(Integer.from_int(cents), 2, :point)
+  (whole, fraction) = amount.cut('.')
+  grouped = (whole.to_int() else panic("it's digits")).with_commas()
+  digits = grouped.replace(",", each("", " ", mark.grouping))
+    + (fraction.map(rest => "{mark.symbol}{rest}") else "")
+
+  (open, close, is_loss) =
+    each(("", "", false), ("+", "", false), ("-", "", true), ("−", "", true), ("(", ")", true))
+  unit = each("", "$", " € ", "%")
+  cell = each(
+    "{unit}{open}{digits}{close}",
+    "{open}{unit}{digits}{close}",
+    "{open}{digits}{unit}{close}",
+    "{open}{digits}{close}{unit}",
+  )
+
+  expect plainly([cell], mark) == if is_loss and cents > 0 { "-{amount}" } else { amount }
+}
+
 test "any cell is a number or isn't" (cell: Text) {
   series = read_series([cell], :point) catch OutOfRange(_) { return }
   expect (series.values[0] is not none) == is_number(cell)
