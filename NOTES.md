@@ -34,7 +34,8 @@
   refused, since it's often an unquoted 1,200.
 - The file has to be UTF-8, and to have a row of data.
 - A number may have an exponent, a currency symbol, a percent sign, groups of three digits, or
-  brackets for a negative. 12% is stitched as 12.
+  brackets for a negative. The symbol may be on either side of the sign or the brackets. 12% is
+  stitched as 12.
 - A column has one decimal mark, whichever makes numbers of more of its cells. In a tie it's a comma
   if semicolons separate the cells, and otherwise a point.
 - Numbers are exact. One with a digit over 1,000 places from the decimal mark is refused.

@@ -66,20 +66,26 @@ fn Number.in_units(self, places: Size) -> Integer {
   if @is_negative { size.neg() } else { size }
 }
 
-// Accepts what spreadsheets export, such as -1.5e3, $1,200.50, 12 % and (40) for a loss.
+// Accepts what spreadsheets export, such as -1.5e3, $1,200.50, 12 % and $(40) for a loss.
 fn parse(cell: Str, mark: DecimalMark) -> Number? {
-  bracketed = cell.strip_prefix("(")?.strip_suffix(")")
-  text = (bracketed else cell).replace("−", "-")
+  text = cell.replace("−", "-")
+  (before, rest) = unicode.split_prefix_where(text, is_sign_or_unit)
+  (amount, after) = unicode.split_suffix_where(rest, is_sign_or_unit)
+  is_negative = match (without_units(before), without_units(after)) {
+    ("" | "+", "") => false
+    ("-", "") | ("(" | "(-", ")") => true
+    else => return none
+  }
 
-  // A sign may come before a currency symbol, as in -$5.
-  (sign, unsigned) = unicode.split_prefix_where(text, c => c is '-' | '+')
-  (whole, fraction) = unicode.trim_where(unsigned, is_unit).cut_text(mark.symbol)
-  plain = "{sign}{try without_grouping(whole, mark)}" + (fraction.map(rest => ".{rest}") else "")
-
-  written = try decimal.split(plain)
-  (digits, exponent) = written.significant()
-  some(Number { is_negative: written.is_negative or bracketed is not none, digits, exponent })
+  (whole, fraction) = amount.cut_text(mark.symbol)
+  plain = (try without_grouping(whole, mark)) + (fraction.map(digits => ".{digits}") else "")
+  (digits, exponent) = (try decimal.split(plain)).significant()
+  some(Number { is_negative, digits, exponent })
 }
+
+fn is_sign_or_unit(c: Char) -> Bool { c is '-' | '+' | '(' | ')' or is_unit(c) }
+
+fn without_units(text: Str) -> Text { unicode.split_where(text, is_unit).join("") }
 
 fn is_unit(c: Char) -> Bool { c is '%' or is_gap(c) or unicode.category(c).label == "Sc" }
 

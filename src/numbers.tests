@@ -28,6 +28,10 @@ test "a cell that isn't a number is never read as one" {
     "1.2.3",
     "2026-01-05",
     "--5",
+    "(5",
+    "5)",
+    "(+5)",
+    "-(5)",
     "1 2",
     "1,",
     "0x10",
