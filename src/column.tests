@@ -73,6 +73,11 @@ test "a blank line is a missing value only inside a one-column file" {
   expect summary("k,v\na,1\n\nb\n,\nc,3,\n") == "v: a=1 b= row 5= c=3"
 }
 
+test "a line of spaces is a blank line" {
+  expect summary("k,v\na,1\n \nb,2\n  ") == "v: a=1 b=2"
+  expect summary(" \nk,v\na,1\n") == "v: a=1"
+}
+
 test "a spreadsheet's export is read" {
   expect summary("\u{feff}\"k\",v\r\n\"two\r\nlines\", \"1,200\"\r\n5\" nail,2\r\n")
     == "v: two lines=1,200 5\" nail=2"
