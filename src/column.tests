@@ -155,3 +155,25 @@ test "a header isn't stitched, if either column is chosen by its name" (sheet: S
   expect column.title == name
   expect_rows(column, sheet, 1, 0)
 }
+
+type Padding = nothing | empty_line | spaces | no_break_space
+
+fn Padding.written(self, ending: Str) -> Text {
+  match self {
+    :nothing => ""
+    :empty_line => "{ending}"
+    :spaces => "  {ending}"
+    :no_break_space => "\u{a0}{ending}"
+  }
+}
+
+test "blank lines change nothing in a file of several columns" (paddings: [Padding; 5]) {
+  (separator, ending) = (each(",", ";", "\t", "|"), each("\n", "\r\n", "\r"))
+  half = if separator == "," { ".5" } else { ",5" }
+  var file = paddings[4].written(ending)
+  for at, (label, value) in [("k", "v"), ("a", "1{half}"), ("b", ""), ("c", "2{half}")] {
+    file.add("{label}{separator}{value}{ending}{paddings[at].written(ending)}")
+  }
+
+  expect summary(file) == "v: a=1{half} b= c=2{half}"
+}
