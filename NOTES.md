@@ -29,7 +29,7 @@
 - Under a header, a column's name is matched exactly, then in any case, and only then taken for a
   number. With no header, the number comes first. Of two columns with one name, the first is used.
 - A blank line between the rows of a one-column file is a missing value. Other blank lines are
-  skipped.
+  skipped. A line of spaces is blank.
 - A short row's last cells are empty. A row with more filled cells than the first row has room for is
   refused, since it's often an unquoted 1,200.
 - The file has to be UTF-8, and to have a row of data.

@@ -52,7 +52,7 @@ fn Record.cell(self, at: Size) -> Str { @cells.get(at) else "" }
 
 pub fn read(file: [u8], choices: Choices) -> Column {
   text = (file.utf8() else fail Problem.not_utf8).trim_prefix("\u{feff}")
-  separator = choices.separator else csv.guess_separator(text)
+  separator = choices.separator else guess_separator(text)
   records = read_records(text, separator) catch csv.ParseError(e) { fail Problem.malformed(e) }
   first = records.first() else fail Problem.no_rows
 
@@ -98,6 +98,14 @@ fn visible(cell: Str) -> Text {
   shown
 }
 
+fn is_blank_line(line: Str) -> Bool { unicode.trim(line).is_empty() }
+
+// The library would take a line of spaces for a row that no separator splits.
+fn guess_separator(text: Str) -> csv.Separator {
+  lines = unicode.split_where(text, c => c is '\r' | '\n')
+  csv.guess_separator(lines.filter(line => not is_blank_line(line)).join("\n"))
+}
+
 // Blank lines are skipped, except between the rows of a one-column file, where that's how a
 // spreadsheet writes a missing value.
 fn read_records(text: Str, separator: csv.Separator) -> List<Record> {
@@ -107,11 +115,14 @@ fn read_records(text: Str, separator: csv.Separator) -> List<Record> {
     allow_lone_cr: true,
   })
 
+  lines = repaired.lines()
   var reader = csv.reader_with_blank_lines(repaired, separator)
-  var records = List<Record>(), blanks = List<Record>(), is_unquoted_empty = List<Bool>()
-  while reader.next_with_nulls(edit is_unquoted_empty) {
+  var records = List<Record>(), blanks = List<Record>()
+  while reader.next() {
     record = Record { number: reader.row_number, cells: reader.row.map(cell => on_one_line(cell)) }
-    if is_unquoted_empty is [true] {
+
+    // The line itself tells a blank from a quoted cell that's empty.
+    if record.cells is [""] and is_blank_line(lines[reader.line - 1]) {
       blanks.push(record)
       continue
     }
