@@ -24,6 +24,10 @@ test "numbers in column 1 are labeled by the first column of words" {
   expect summary("v,w,k,l\n5,1,a,x\n6,2,b,y\n", Choices { values: "v" }) == "v: a=5 b=6"
 }
 
+test "an empty column doesn't label the rows" {
+  expect summary("v,note,month\n5,,Jan\n6,,Feb\n") == "v: Jan=5 Feb=6"
+}
+
 test "a name is matched exactly, then in any case, then as a number" {
   file = "k,V,v,v,2\na,1,2,3,4\n"
   expect summary(file, Choices { values: "v" }) == "v: a=2"
