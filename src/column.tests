@@ -181,3 +181,11 @@ test "blank lines change nothing in a file of several columns" (paddings: [Paddi
 
   expect summary(file) == "v: a=1{half} b= c=2{half}"
 }
+
+// None of these is a word, so they make columns that are numbers, empty or some of each.
+test "labels come from the words, whatever columns come before them" (sheet: Sheet) {
+  var file: Text = each("", "v,a,b,c,month\n")
+  for line in file_of(sheet).lines() { file.add("5,{line},Jan\n") }
+  expect read(file, Choices { values: "1" }).rows.map(row => row.label)
+    == List.filled(sheet.size, "Jan")
+}
