@@ -57,14 +57,15 @@ pub fn read(file: [u8], choices: Choices) -> Column {
   first = records.first() else fail Problem.no_rows
 
   has_header = choices.has_header else guess_header(records, choices)
+  body = records[if has_header { 1 } else { 0 }..]
   value_at = find_values(records, choices, has_header)
   label_at = if choices.labels is some(wanted) {
     some(find_column(first, wanted, has_header))
   } else {
-    guess_labels(records, value_at)
+    guess_labels(records, body, value_at)
   }
 
-  rows = records[if has_header { 1 } else { 0 }..].map(record => record.row(value_at, label_at))
+  rows = body.map(record => record.row(value_at, label_at))
   if rows.is_empty() { fail Problem.no_rows }
 
   likely_mark: numbers.DecimalMark = if separator == ';' { :comma } else { :point }
@@ -199,10 +200,12 @@ fn guess_values(records: [Record]) -> Size {
   if is_mostly_numbers(records, 0) { 0 } else { fail Problem.no_numbers }
 }
 
-fn guess_labels(records: [Record], value_at: Size) -> Size? {
+// `body` is the records without their header.
+fn guess_labels(records: [Record], body: [Record], value_at: Size) -> Size? {
   if value_at != 0 { return 0 }
   for at in 1..records[0].cells.size {
-    if not is_mostly_numbers(records, at) { return at }
+    has_words = body.any(record => is_word(record.cell(at)))
+    if has_words and not is_mostly_numbers(records, at) { return at }
   }
 
   none
