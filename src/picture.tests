@@ -87,3 +87,7 @@ test "control characters can't push text out of its place" {
     expect not lines.is_empty() and lines.all(line => content(line).char_count() <= room)
   }
 }
+
+test "a label can't turn the rest of its note backwards" {
+  expect not picture_of("k,v\nabc\u{202e}def,\nb,1\n").contains("\u{202e}")
+}
