@@ -91,3 +91,13 @@ test "control characters can't push text out of its place" {
 test "a label can't turn the rest of its note backwards" {
   expect not picture_of("k,v\nabc\u{202e}def,\nb,1\n").contains("\u{202e}")
 }
+
+// These are all of Unicode's characters that set the direction of the text after them.
+test "no text from the file sets the direction of what follows it" {
+  code = each(0x202a, 0x202b, 0x202c, 0x202d, 0x202e, 0x2066, 0x2067, 0x2068, 0x2069)
+  control = Char.of(u32(code)) else panic("it's a character")
+  file = "k,v{control}\na{control},1\nb,1\nc{control},1\n{control},x{control}\n"
+  svg = embroider(stories.tell(column.read(file, column.Choices {})))
+  expect svg.count("{control}") == 0
+  expect svg.contains(">a (row 2)<") and svg.contains(">row 5<")
+}
