@@ -42,7 +42,8 @@
 - The scale is linear and starts at zero, so a huge outlier makes the other stems short.
 - The label and value under a track are cut to 11 characters, and shown whole on hover. The border
   never cuts a label.
-- A control character in a label, a value or the column's name is shown as U+FFFD.
+- A control character in a label, a value or the column's name is shown as U+FFFD. One that sets the
+  direction of the text after it, such as U+202E, is left out.
 - The snake's face shows its last mishap, and each bandage has the color of its letter.
 - A column's name is set in type if it's too long to cross-stitch, or has a character that
   src/alphabet.txt lacks.

@@ -145,8 +145,14 @@ fn read_records(text: Str, separator: csv.Separator) -> List<Record> {
   records
 }
 
-// Trims the cell, and turns each run of spaces or line breaks into one space.
-fn on_one_line(cell: Str) -> Text { unicode.words(cell).join(" ") }
+// Trims the cell, turns each run of spaces or line breaks into one space, and drops any character
+// that sets the direction.
+fn on_one_line(cell: Str) -> Text {
+  unicode.words(unicode.split_where(cell, sets_direction).join("")).join(" ")
+}
+
+// These are unseen, but can reorder the text after them, such as the row's number in a note.
+fn sets_direction(c: Char) -> Bool { c is '\u{202a}'..='\u{202e}' | '\u{2066}'..='\u{2069}' }
 
 fn find_name(first: Record, wanted: Str) -> Size? {
   name = on_one_line(wanted)
