@@ -63,3 +63,10 @@ test "the value is on a line of its own, under the label" {
   expect (content(label), content(value)) == ("a very lon…", "&lt;5&gt;")
   expect attribute(value, "y") - attribute(label, "y") >= 14.0
 }
+
+// No monospace font has Malayalam, so its width depends on the viewer's other fonts.
+test "a caption in another font is held to its lane" {
+  svg = draw(Row { number: 2, label: "ഇരുപത്തിയഞ്ച് ഔഷധങ്ങൾ", cell: "7" }, :j, 0).xml()
+  label = pieces_after(svg, "<text")[0]
+  expect label.contains("textLength") and attribute(label, "textLength") <= F64(lane_width)
+}
