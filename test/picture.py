@@ -46,6 +46,15 @@ def transformed(points, element):
     return points
 
 
+def drawn_length(element, size):
+    """Beyond ASCII, a viewer may use a font of any width, unless it's told what length to fill."""
+    text = element.text or ""
+    if text.isascii():
+        return len(text) * size * CHARACTER
+    assert element.get("lengthAdjust") == "spacingAndGlyphs", f"{text!r} may be of any length"
+    return float(element.get("textLength"))
+
+
 class Cloth:
     def __init__(self, svg):
         self.root = ET.fromstring(svg)
@@ -65,7 +74,7 @@ class Cloth:
         elif element.tag == SVG + "text":
             style = self.styles[element.get("class")]
             size = float(re.search(r"font-size: ([\d.]+)px", style)[1])
-            length = len(element.text or "") * size * CHARACTER
+            length = drawn_length(element, size)
             left = x - length / 2 if "text-anchor: middle" in style else x
             points += [(left, y - 1.05 * size), (left + length, y + 0.35 * size)]
         elif element.tag == SVG + "use":
@@ -182,4 +191,8 @@ check([rng.choice(["", 900]) if rng.random() < 0.02 else rng.randint(-20, 20) fo
 # Each of these is a label, a cell and the column's name.
 for hostile in ["</text></svg>", "]]><!--", "&amp;&#0;", "'\" x=\"", "\0\x1b\x7f", "a\r\nb\t", "W" * 9]:
     text = hostile * 30
+    check([1, 2, 3, 900, 4, 4, 4, text, ""], label=lambda at: text, title=text)
+
+for foreign in ["ഇരുപത്തിയഞ്ച് ", "東京都", "مبيعات ", "﷽", "Ⅷ—", "😀"]:
+    text = foreign * 30
     check([1, 2, 3, 900, 4, 4, 4, text, ""], label=lambda at: text, title=text)
