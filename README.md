@@ -53,8 +53,8 @@ protects a file that another program changes on the way in, as in `sort a.csv | 
 - That those two checks recognize the input under another name, or as standard input.
 - The wording of the notes, and that the border shows all of each one, clear of the others.
 - That the SVG has each stem, foot and bandage, that each track starts on its ridge, that no track's
-  stitches reach another's, and that all of it is inside the frame. Text is measured as a monospace
-  font, so a viewer that takes a character from another font may draw it wider.
+  stitches reach another's, and that all of it is inside the frame. Text beyond ASCII is held to
+  its room by SVG's `textLength`, so a viewer that ignores that may draw it wider.
 - That the SVG is well formed, whatever the file holds.
 
 ## What's checked as it runs

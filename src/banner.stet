@@ -1,6 +1,7 @@
 // The top of the sampler: the column's name in cross-stitch, between a cactus and the sun.
 import markup
 import unicode
+import ./lettering
 import ./story { Story }
 import ./thread { Point, crosses, floss }
 
@@ -41,7 +42,7 @@ pub fn draw(story: Story, width: Size) -> Html {
   tally = "{story.letters.size.with_noun("row", "rows")}, {story.mishaps.size.with_noun("mishap", "mishaps")}"
   """
     {title(story.column.title, width)}
-    <text class="remark" x="{width / 2}" y="116">{tally}</text>
+    {lettering.line(tally, :remark, width / 2, 116)}
     {cactus(Point(30.0, 22.0))}{sun(Point(F64(width - 121), 22.0))}
     """
 }
@@ -56,7 +57,7 @@ fn title(name: Str, width: Size) -> Html {
     return floss(crosses(chart, '#', corner, cell), :madder, cell / 3.0)
   }
 
-  "<text class=\"title\" x=\"{width / 2}\" y=\"70\">{unicode.truncate(name, room / 20)}</text>"
+  lettering.line(unicode.truncate(name, room / 20), :title, width / 2, 70)
 }
 
 fn cactus(corner: Point) -> Html {

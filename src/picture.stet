@@ -2,22 +2,12 @@
 import markup
 import ./banner
 import ./dune
+import ./lettering
 import ./sampler { motif_size }
 import ./story { Story }
 
 // Room for two notes side by side, however few rows there are.
 const min_inner_width = 900
-
-const style: Html = """
-  <style>
-  text \{ font-family: "DejaVu Sans Mono", Menlo, "Liberation Mono", "Courier New", monospace; fill: #4a3018 }
-  .caption \{ font-size: 11.5px; font-weight: bold; text-anchor: middle }
-  .heading \{ font-size: 14px; font-weight: bold; fill: #2b4a80 }
-  .cause \{ font-size: 14px }
-  .remark \{ font-size: 18px; font-style: italic; text-anchor: middle }
-  .title \{ font-size: 32px; font-weight: bold; text-anchor: middle; fill: #c92f36 }
-  </style>
-  """
 
 const linen: Html = """
   <pattern id="linen" width="6" height="6" patternUnits="userSpaceOnUse">
@@ -42,7 +32,7 @@ pub fn embroider(story: Story) -> Text {
   svg: Html = """
     <svg xmlns="http://www.w3.org/2000/svg" width="{width}" height="{height}" viewBox="0 0 {width} {height}">
     <title>{story.column.title}</title>
-    {style}
+    {lettering.style_sheet}
     <defs>{linen}{dune.definitions()}{sampler.definitions()}</defs>
     <rect width="{width}" height="{height}" fill="url(#linen)"/>
     <g transform="translate({motif_size} {motif_size})">{banner.draw(story, inner_width)}</g>

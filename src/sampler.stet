@@ -3,6 +3,7 @@
 import markup
 import unicode
 import unicode/wrapping
+import ./lettering
 import ./story { Mishap, Story }
 import ./thread { Point, crosses, floss }
 
@@ -50,27 +51,24 @@ pub fn notes(story: Story, width: Size) -> Panel {
 }
 
 fn clean_record(width: Size) -> Panel {
-  stitches: Html = """
-    <text class="remark" x="{width / 2}" y="48">Not one mishap. The snake is insufferable.</text>
-    """
+  stitches = lettering.line("Not one mishap. The snake is insufferable.", :remark, width / 2, 48)
   Panel { stitches, height: 2 * motif_size }
 }
 
 fn draw_note(note: Note, left: Size, top: Size) -> Html {
   letter = note.mishap.letter
-  heading = draw_lines(note.heading, "heading", 0)
-  cause = draw_lines(note.cause, "cause", note.heading.size)
+  heading = draw_lines(note.heading, :heading, 0)
+  cause = draw_lines(note.cause, :cause, note.heading.size)
   """
     <g class="note" transform="translate({left} {top})"><use href="#foot-{letter}" transform="translate(20 0) scale(.62)"/>{heading}{cause}</g>
 
     """
 }
 
-fn draw_lines(lines: [Text], style: Literal, lines_above: Size) -> List<Html> {
+fn draw_lines(lines: [Text], style: lettering.Style, lines_above: Size) -> List<Html> {
   List.filled_by(lines.size, at => {
     y = (lines_above + at + 1) * line_height - 5
-    line: Html = "<text class=\"{style}\" x=\"{icon_width}\" y=\"{y}\">{lines[at]}</text>"
-    line
+    lettering.line(lines[at], style, icon_width, y)
   })
 }
 

@@ -5,6 +5,7 @@ import unicode
 import ./accidents { Letter }
 import ./column { Row }
 import ./layout { Figure }
+import ./lettering
 import ./stems
 import ./thread { Color, Point, arc, floss, satin }
 
@@ -75,9 +76,7 @@ fn draw_stem(stem: Stem, length: Int) -> Html {
 fn pixels(length: Int) -> Text { decimal.text(length, 2) }
 
 fn caption(text: Str, y: Int) -> Html {
-  """
-    <text class="caption" x="{lane_width / 2 - stem_x}" y="{y}">{unicode.truncate(text, caption_columns)}</text>
-    """
+  lettering.line(unicode.truncate(text, caption_columns), :caption, lane_width / 2 - stem_x, y)
 }
 
 // The shapes that every track refers to. A foot hangs from the origin.
