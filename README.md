@@ -38,8 +38,8 @@ These hold for any numbers, once they've been read:
   list, the snake makes one bandage for each, of the same letter.
 - Every stem's length is its value on one scale, to a hundredth of a pixel, and keeps its sign. The
   scale is no coarser than it takes to fit the values and zero into 280 pixels.
-- The dune's plan gives each track a lane with room for its stem, and the snake the bed that it asks
-  for. Those spaces never overlap, and lie inside the layout.
+- The dune's plan keeps the stems apart, and gives the snake a bed that's clear of every track. All
+  of them lie inside the layout. That the snake and its bandages fit that bed is only tested.
 
 The proofs stop at those letters, lengths and spaces, and none is about the SVG that's drawn from
 them. They assume that `big` and the standard library keep their own claims.

@@ -47,7 +47,7 @@ pub fn plan(story: Story) -> Dune {
     )
   }
 
-  // The layout holds each track, and a snake that's long enough for all of its bandages.
+  // The layout holds each track, and the bed that the snake asks for.
   claim every at, length in result.lengths {
     layout.holds(result.layout, at, with_ripple(track.figure(length)))
   }
