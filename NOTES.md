@@ -2,10 +2,21 @@
 
 ## Open questions about the spec
 - **What is odd?** The spec names an outlier, a repeat and a reversal, and defines none of them. The
-  definitions in README.md are ours, chosen so that ordinary noise stays nearly all Js.
+  definitions in README.md are ours, chosen so that ordinary noise stays nearly all Js. But where the
+  quartiles are equal, any other value is an O, such as one 7.01 among 7s.
 - **Is ZZZ one mishap or three?** Here it's three: each row that isn't a J has its own note and its
   own bandage, so the three can be counted against each other.
 - **Where is the foot of a hanging stem?** Here it's the lower end, so a W never turns into an M.
+- **Should a doubtful file be refused?** Here each of these is stitched by a guess, with no warning:
+  - One mistyped `"1,15"` among `"1,200"` and `950` makes the comma the decimal mark, so 1,200 is 1.2.
+  - An unquoted `Jan,1,200,` under `month,sales,note` is 1, since the extra cell is empty.
+  - A lone column of `1,5` and `2,5`, with no header, is two columns, and both values are 5.
+  - With no header, a first value such as `#DIV/0!` is taken for the column's name, and leaves no dent.
+  - A header such as `shop,2026` or `shop,1,2,3` is data, unless an option says otherwise.
+  - A blank first or last line of a one-column file is skipped, though it may be a missing value.
+- **Is an accountant's `$ -` zero?** Here it's a dent.
+- **Should `--out` replace a file that isn't a picture?** Here it does, unless that's the input. So
+  `sort a.csv | sidewinder -o a.csv` loses the data.
 
 ## Rules that must always hold
 1. Every row leaves exactly one mark, in the file's order, and a missing value leaves a dent and no
@@ -44,6 +55,7 @@
   never cuts a label.
 - A control character in a label, a value or the column's name is shown as U+FFFD. One that sets the
   direction of the text after it, such as U+202E, is left out.
+- A line of text with a character beyond ASCII is stretched or squeezed to its monospace length.
 - The snake's face shows its last mishap, and each bandage has the color of its letter.
 - A column's name is set in type if it's too long to cross-stitch, or has a character that
   src/alphabet.txt lacks.
