@@ -1,5 +1,5 @@
 // These tests run the real main on a simulated machine.
-import server/scenarios { CommandResult, read_file, run_command }
+import server/scenarios { CommandResult, read_file, run_command, write_file }
 
 const sales = "month,sales,cost\nJan,5,1\nFeb,,2\nMar,6,3\n"
 const sales_letters = "J_J\n_ Feb (row 3): Fell flat on its face: the value is missing.\n"
@@ -10,6 +10,10 @@ fn with_tool(scene: fn()) {
 
 fn refusal(exit_code: Int, message: Str) -> CommandResult {
   CommandResult { exit_code, stderr: "sidewinder: {message}\n" }
+}
+
+fn not_replaced(name: Str) -> CommandResult {
+  refusal(2, "'{name}' doesn't look like this tool's output; remove it or choose another name")
 }
 
 test "it reads a file or standard input" with scenarios {
@@ -45,6 +49,27 @@ test "it doesn't save over the file that it's given as standard input" with scen
   with_tool(() => {
     expect run_command("-o sales.csv", input: sales).exit_code == 2
     expect read_file("sales.csv") == sales
+  })
+}
+
+test "it doesn't save over figures that were sorted on their way in" with scenarios {
+  with_tool(() => {
+    write_file("a.csv", "day,sales\nb,5\nc,\na,4\n")
+    expect run_command("-o a.csv", input: "day,sales\na,4\nb,5\nc,\n") == not_replaced("a.csv")
+    expect run_command("a.csv --letters").stdout
+      == "J_J\n_ c (row 3): Fell flat on its face: the value is missing.\n"
+  })
+}
+
+test "it doesn't save over another spreadsheet, but does over its old letters" with scenarios {
+  with_tool(() => {
+    write_file("jan.csv", "day,sales\na,4\nb,5\n")
+    expect run_command("jan.csv -o sales.csv") == not_replaced("sales.csv")
+    expect read_file("sales.csv") == sales
+
+    write_file("old.txt", "J_J\n_ c (row 3): Fell flat on its face: the value is missing.\n")
+    expect run_command("jan.csv -o old.txt") == CommandResult {}
+    expect read_file("old.txt") == run_command("jan.csv").stdout
   })
 }
 
