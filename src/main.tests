@@ -1,5 +1,5 @@
 // These tests run the real main on a simulated machine.
-import server/scenarios { CommandResult, read_file, run_command, write_file }
+import server/scenarios { CommandResult, read_file, read_file_bytes, run_command, write_file }
 
 const sales = "month,sales,cost\nJan,5,1\nFeb,,2\nMar,6,3\n"
 const sales_letters = "J_J\n_ Feb (row 3): Fell flat on its face: the value is missing.\n"
@@ -70,6 +70,96 @@ test "it doesn't save over another spreadsheet, but does over its old letters" w
     write_file("old.txt", "J_J\n_ c (row 3): Fell flat on its face: the value is missing.\n")
     expect run_command("jan.csv -o old.txt") == CommandResult {}
     expect read_file("old.txt") == run_command("jan.csv").stdout
+  })
+}
+
+// `fits` is whether the line may stand there in a file of letters.
+table FirstLine   | text: Str     | fits: Bool {
+  letters         | "JOWZ_"       | true
+  one_letter      | "J"           | true
+  blank           | ""            | false
+  header          | "ZONE"        | false
+  lower_case      | "jj"          | false
+  spaced          | "O 5"         | false
+  from_windows    | "JJ\r"        | false
+  byte_order_mark | "\u{feff}JJ"  | false
+  nearly_svg      | "<sv"         | false
+  indented_svg    | " <svg"       | false
+  declared_svg    | "<?xml?><svg" | false
+}
+
+table LaterLine | text: Str               | fits: Bool {
+  startled      | "O a (row 2): Startled" | true
+  skidded       | "W é"                   | true
+  dozed         | "Z "                    | true
+  fell          | "_ “x”"                 | true
+  stride        | "J a"                   | false
+  blank         | ""                      | false
+  lone_letter   | "O"                     | false
+  figures       | "W,5"                   | false
+  picture       | "<svg"                  | false
+}
+
+fn expect_replaced_only_if(is_replaceable: Bool, contents: [u8]) {
+  write_file("old", contents)
+  options = each("", "--letters")
+  outcome = run_command("sales.csv -o old {options}")
+  if is_replaceable {
+    expect outcome == CommandResult {}
+    expect read_file("old") == run_command("sales.csv {options}").stdout
+  } else {
+    expect outcome == not_replaced("old")
+    expect read_file_bytes("old") == copy contents
+  }
+}
+
+test "a file is taken for letters only if every line fits" (
+  first: FirstLine,
+  later: List<LaterLine>,
+) with scenarios {
+  // With no line break after it, a blank last line isn't there.
+  ending = each("\n", "")
+  lines = [first.text] + later.map(line => line.text)
+  if ending.is_empty() and lines.last() == "" { return }
+
+  fits = first.fits and later.all(line => line.fits)
+  with_tool(() => expect_replaced_only_if(fits, lines.join("\n") + ending))
+}
+
+test "any bytes are kept, unless they follow the start of a picture" (rest: List<u8>)
+    with scenarios {
+  (opening, is_picture) = each(("<svg", true), ("a", false), ("J,", false), ("J\nO,", false))
+  with_tool(() => expect_replaced_only_if(is_picture, concat([opening, rest])))
+}
+
+test "an empty file is replaced" with scenarios {
+  with_tool(() => expect_replaced_only_if(true, ""))
+}
+
+test "a long file is judged by all of it" with scenarios {
+  (letters, notes) = ("JZ".repeat(50_000), "\nZ a: Dozed off".repeat(10_000))
+  (contents, fits) = each(
+    ("{letters}{notes}\n", true),
+    ("{letters}5{notes}\n", false),
+    ("{letters}{notes}\nmine\n", false),
+  )
+
+  with_tool(() => expect_replaced_only_if(fits, contents))
+}
+
+test "whatever the tool saves, it can replace" (rows: List<(Text, i8?)>) with scenarios {
+  var writer = csv.Writer.for_programs(',')
+  for (label, value) in [("a", some(i8(1)))] + rows {
+    writer.write_row([label, value.map(number => "{number}") else label])
+  }
+
+  input = writer.take_text()
+  with_tool(() => {
+    saved = run_command("-o old -c 2 --separator comma {each("", "--letters")}", input: input)
+    if saved.exit_code == 1 { return }
+    expect saved == CommandResult {}
+    expect run_command("sales.csv -o old --letters") == CommandResult {}
+    expect read_file("old") == sales_letters
   })
 }
 

@@ -29,11 +29,15 @@ by_dash() { "$PROGRAM" - -o "$2" < "$1"; }
 by_device() { "$PROGRAM" /dev/stdin -o "$2" < "$1"; }
 by_pipe() { cat "$1" | "$PROGRAM" -o "$2"; }
 
-# The input is safe however it arrives, and under any of its names. Another file is replaced, even
-# one of the same size.
+# The input is safe however it arrives, and under any of its names. So are other figures, but a
+# picture is replaced, even one of the same size.
 ln -s in.csv soft.csv
 ln in.csv hard.csv
 cp in.csv before
+tr 9 8 < in.csv > other.csv
+ln -s other.csv other_soft.csv
+ln other.csv other_hard.csv
+cp other.csv other_before
 for route in by_name by_redirection by_dash by_device by_pipe; do
   for input in in.csv soft.csv hard.csv; do
     for output in in.csv ./in.csv soft.csv hard.csv; do
@@ -43,9 +47,39 @@ for route in by_name by_redirection by_dash by_device by_pipe; do
     done
   done
 
-  tr 9 8 < in.csv > other.csv
-  expect_exit 0 $route in.csv other.csv
-  expect_text other.csv '<svg '
+  for output in other.csv other_soft.csv other_hard.csv; do
+    expect_exit 2 $route in.csv $output
+    expect_text err "'$output' doesn't look like this tool's output"
+    cmp $output other_before
+  done
+
+  { printf '<svg'; tail -c +5 in.csv; } > old.svg
+  expect_exit 0 $route in.csv old.svg
+  expect_text old.svg '</svg>'
+done
+
+# Devices and pipes are written to.
+expect_exit 0 "$PROGRAM" in.csv -o /dev/null
+mkfifo pipe
+timeout 60 cat pipe > piped &
+expect_exit 0 "$PROGRAM" in.csv --letters -o pipe
+wait
+expect_text piped JJJZZZJOW
+
+# So is a standard stream that the shell adds to a file, though that file's own name is refused.
+ln -s /dev/stdout stream
+for output in /dev/stdout /dev/stderr /dev/fd/1 stream; do
+  echo earlier > log
+  "$PROGRAM" in.csv --letters -o $output >> log 2>&1
+  expect_text log earlier
+  expect_text log JJJZZZJOW
+done
+
+onto_log() { "$@" >> log; }
+ln -s log soft_log
+for output in log soft_log; do
+  expect_exit 2 onto_log "$PROGRAM" in.csv -o $output
+  expect_text log earlier
 done
 
 expect_exit 2 "$PROGRAM" missing
