@@ -15,8 +15,6 @@
   - A header such as `shop,2026` or `shop,1,2,3` is data, unless an option says otherwise.
   - A blank first or last line of a one-column file is skipped, though it may be a missing value.
 - **Is an accountant's `$ -` zero?** Here it's a dent.
-- **Should `--out` replace a file that isn't a picture?** Here it does, unless that's the input. So
-  `sort a.csv | sidewinder -o a.csv` loses the data.
 
 ## Rules that must always hold
 1. Every row leaves exactly one mark, in the file's order, and a missing value leaves a dent and no
@@ -28,6 +26,8 @@
 6. The snake wears one bandage for each mishap.
 7. Nothing in the file can break the picture, and the picture is never saved over the file that was
    named, or over one that holds exactly what was read.
+8. Saving never replaces a file that has anything in it, unless it looks like this tool's own picture
+   or letters.
 
 ## Other rules
 - The default column is the first, after column 1, in which at least half of the filled cells are
@@ -59,3 +59,6 @@
 - The snake's face shows its last mishap, and each bandage has the color of its letter.
 - A column's name is set in type if it's too long to cross-stitch, or has a character that
   src/alphabet.txt lacks.
+- `--out` refuses a file that it may not read, or whose first line is blank. A file's lines end at LF
+  alone, so letters that were saved again with CR LF are refused too.
+- `-o /dev/stdout` and `-o /dev/stderr` write to the stream, even if the shell sends that to a file.

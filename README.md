@@ -13,6 +13,11 @@ It guesses the separator, the header, the column and the labels. `--separator`, 
 `--column` and `--label` override those, as `--help` explains. It exits with 1 for data that it can't
 stitch, 2 for a wrong option or a file that it can't read, and 3 if it can't write.
 
+`--out` replaces a file only if it's empty or looks like this tool's own output, and never if it's the
+input. A picture begins with `<svg`. In letters, the first line has only J, O, W, Z and `_`, and each
+later one begins with O, W, Z or `_` and a space. Any other file is left as it was, and the tool exits
+with 2, so remove it or choose another name.
+
 | Mark | Cause |
 |-|-|
 | dent | The cell is empty, or isn't a number. There's no stem. |
@@ -44,13 +49,15 @@ These hold for any numbers, once they've been read:
 The proofs stop at those letters, lengths and spaces, and none is about the SVG that's drawn from
 them. They assume that `big` and the standard library keep their own claims.
 
-It's also proved that the tool changes no file but its output, and saves that only after two checks:
-that it isn't the file that was named, and that it doesn't hold the same bytes as the input. Neither
-protects a file that another program changes on the way in, as in `sort a.csv | tmp/main -o a.csv`.
+It's also proved that the tool changes no file but its output, and saves that only after three checks:
+that it isn't the file that was named, that it doesn't hold the same bytes as the input, and that
+it's safe to replace. They're made before the save, so they miss what another program writes there
+in between.
 
 ## What's only tested
 - Reading the CSV and its numbers, the guesses, and the exit codes.
-- That those two checks recognize the input under another name, or as standard input.
+- That those checks recognize the input under another name or as standard input, and tell the tool's
+  own output from any other file.
 - The wording of the notes, and that the border shows all of each one, clear of the others.
 - That the SVG has each stem, foot and bandage, that each track starts on its ridge, that no track's
   stitches reach another's, and that all of it is inside the frame. Text beyond ASCII is held to

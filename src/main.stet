@@ -1,4 +1,4 @@
-// The command line. This is the only module that reads or writes anything.
+// The command line. This is the only module that writes anything.
 import cli
 import csv
 import io
@@ -6,6 +6,7 @@ import printf
 import system
 import ./column
 import ./picture
+import ./replacing
 import ./story
 
 // The only change to any file is the save in `run`.
@@ -54,6 +55,7 @@ fn Options.choices(self) -> column.Choices {
 type Failure =
   | bad_data(column.Problem)
   | would_overwrite
+  | not_our_output(name: Text)
   | read_failed(io.Error)
   | write_failed(io.Error)
 
@@ -66,11 +68,12 @@ fn read_input(input: Path?, output: Path?) -> List<u8> {
 }
 
 // Standard input has no name to compare, so the file that it came from is known by its contents.
+// One that we may not read is left for `replacing.is_safe` to refuse.
 fn holds_input(target: Path, input: [u8]) -> Bool {
   io.stat(target) is some(found)
     and found.kind is :file
     and found.size == input.size
-    and io.read(target) == input
+    and ((io.read(target) == input) catch io.Error { reason: :denied, .. } { false })
 }
 
 fn run(options: Options) {
@@ -88,6 +91,11 @@ fn run(options: Options) {
     }
   }
 
+  // Nor until it has been found to hold nothing else of the user's.
+  claim before io.save_or_print(saved_at, _) {
+    if saved_at is some(target) { last replacing.is_safe(target) returned true }
+  }
+
   output = options.out?.path()
   file = read_input(options.file?.path(), output) catch io.Error(e) { fail Failure.read_failed(e) }
   chosen = column.read(file, options.choices()) catch e { fail Failure.bad_data(e) }
@@ -97,6 +105,9 @@ fn run(options: Options) {
   if output is some(target) {
     is_input = holds_input(target, file) catch e { fail Failure.write_failed(e) }
     if is_input { fail Failure.would_overwrite }
+
+    is_safe = replacing.is_safe(target) catch e { fail Failure.write_failed(e) }
+    if not is_safe { fail Failure.not_our_output(target.display()) }
   }
 
   io.save_or_print(output, add => add(result)) catch e { fail Failure.write_failed(e) }
@@ -116,6 +127,10 @@ fn main() -> u8 {
     return match failure {
       :bad_data(problem) => report_error(1, problem.message())
       :would_overwrite => report_error(2, "--out names the CSV file itself, or a copy of it")
+      :not_our_output(name) => report_error(
+        2,
+        "'{name}' doesn't look like this tool's output; remove it or choose another name",
+      )
       :read_failed(e) => report_error(2, "{e}")
       :write_failed(e) => report_error(3, "couldn't write the output: {e}")
     }

@@ -1,5 +1,8 @@
 // These tests run the real main on a simulated machine.
-import server/scenarios { CommandResult, read_file, read_file_bytes, run_command, write_file }
+import file_details
+import server/scenarios {
+  CommandResult, main_host, read_file, read_file_bytes, run_command, write_file,
+}
 
 const sales = "month,sales,cost\nJan,5,1\nFeb,,2\nMar,6,3\n"
 const sales_letters = "J_J\n_ Feb (row 3): Fell flat on its face: the value is missing.\n"
@@ -134,6 +137,19 @@ test "any bytes are kept, unless they follow the start of a picture" (rest: List
 
 test "an empty file is replaced" with scenarios {
   with_tool(() => expect_replaced_only_if(true, ""))
+}
+
+test "a file that can't be read is kept" with scenarios {
+  contents = each("J\n", sales)
+  with_tool(() => {
+    write_file("old", contents)
+    main_host().edit_disk(disk => {
+      with Fs, Disk, FileInfo, FileControl = edit disk { file_details.chmod("old", 0o200) }
+    })
+
+    expect run_command("sales.csv -o old") == not_replaced("old")
+    expect read_file("old") == contents
+  })
 }
 
 test "a long file is judged by all of it" with scenarios {

@@ -66,21 +66,20 @@ expect_exit 0 "$PROGRAM" in.csv --letters -o pipe
 wait
 expect_text piped JJJZZZJOW
 
-# So is a standard stream that the shell adds to a file, though that file's own name is refused.
+# So is a standard stream that the shell adds to a file, and any link that leads there.
 ln -s /dev/stdout stream
-for output in /dev/stdout /dev/stderr /dev/fd/1 stream; do
+ln -s log soft_log
+{ echo earlier; cat piped; } > longer_log
+for output in /dev/stdout /dev/stderr /dev/fd/1 stream soft_log; do
   echo earlier > log
   "$PROGRAM" in.csv --letters -o $output >> log 2>&1
-  expect_text log earlier
-  expect_text log JJJZZZJOW
+  cmp log longer_log
 done
 
+# By its own name that file would be replaced, so it's refused.
 onto_log() { "$@" >> log; }
-ln -s log soft_log
-for output in log soft_log; do
-  expect_exit 2 onto_log "$PROGRAM" in.csv -o $output
-  expect_text log earlier
-done
+expect_exit 2 onto_log "$PROGRAM" in.csv -o log
+cmp log longer_log
 
 expect_exit 2 "$PROGRAM" missing
 expect_text err 'no such file or folder'
