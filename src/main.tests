@@ -37,6 +37,41 @@ test "the options override each guess" with scenarios {
   })
 }
 
+const mistyped_sales = """
+  month,sales
+  Jan,"1,200"
+  Feb,"1,15"
+  Mar,950
+  Apr,"1,100"
+  May,"1,300"
+
+  """
+
+test "one typo doesn't change every other number" with scenarios {
+  with_tool(() => {
+    expect run_command("--letters {each("", "-o out")}", input: mistyped_sales) == refusal(
+      1,
+      "row 2 could be two different numbers; choose with --decimal point or --decimal comma",
+    )
+    expect read_file("out") is none
+  })
+}
+
+test "--decimal says which mark is meant" with scenarios {
+  with_tool(() => {
+    expect run_command("--letters --decimal point", input: mistyped_sales) == CommandResult {
+      stdout: "J_JJJ\n_ Feb (row 3): Fell flat on its face: “1,15” isn't a number.\n",
+    }
+
+    thousands = "month\tsales\nJan\t1.200\nFeb\t950\nMar\t1.100\nApr\t1.150\nMay\t4.000\n"
+    expect run_command("--letters --decimal comma", input: thousands) == CommandResult {
+      stdout: "JJJJO\nO May (row 6): Startled by 4.000: anything over 1350 is an outlier here.\n",
+    }
+
+    expect run_command("sales.csv --decimal {each("dot", ".", "Point")}").exit_code == 2
+  })
+}
+
 test "it saves its output, but never over its input" with scenarios {
   with_tool(() => {
     expect run_command("sales.csv -o out") == CommandResult {}
