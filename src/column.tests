@@ -189,3 +189,59 @@ test "labels come from the words, whatever columns come before them" (sheet: She
   expect read(file, Choices { values: "1" }).rows.map(row => row.label)
     == List.filled(sheet.size, "Jan")
 }
+
+// A cell, and its number under each decimal mark. _ is no number.
+table Figure   | cell: Str  | with_point: Str | with_comma: Str {
+  plain        | "950"      | "950"           | "950"
+  spaced       | "1 200"    | "1200"          | "1200"
+  word         | "soon"     | "_"             | "_"
+  either_comma | "1,200"    | "1200"          | "1.2"
+  either_point | "1.000"    | "1"             | "1000"
+  either_loss  | "$(2,500)" | "-2500"         | "-2.5"
+  short_comma  | "1,15"     | "_"             | "1.15"
+  short_point  | "1.15"     | "1.15"          | "_"
+  small_comma  | "0,125"    | "_"             | "0.125"
+  full_comma   | "1.200,5"  | "_"             | "1200.5"
+  full_point   | "1,200.5"  | "1200.5"        | "_"
+}
+
+type Figures = List<Figure> where it.size > 0
+
+fn Figure.under(self, mark: numbers.DecimalMark) -> Str {
+  if mark is :point { @with_point } else { @with_comma }
+}
+
+fn file_of_figures(figures: Figures, separator: Str) -> Text {
+  "k{separator}v\n" + figures.map(figure => "a{separator}\"{figure.cell}\"\n").join("")
+}
+
+fn expect_read_by(mark: numbers.DecimalMark, column: Column, figures: Figures) {
+  series = column.series
+  expect series.mark == mark
+  for at, figure in figures {
+    plain = series.values[at].map(units => numbers.format(units, series.places, :point))
+    expect (plain else "_") == figure.under(mark)
+  }
+}
+
+test "a cell with two readings gets the usual one, or the file is refused" (figures: Figures) {
+  separator = each(",", ";", "\t", "|")
+  (usual, other): (numbers.DecimalMark, numbers.DecimalMark) = if separator == ";" {
+    (:comma, :point)
+  } else {
+    (:point, :comma)
+  }
+
+  is_outvoted = figures.count(figure => figure.under(other) != "_")
+    > figures.count(figure => figure.under(usual) != "_")
+  doubtful = figures.find_where(figure => figure is :either_comma | :either_point | :either_loss)
+  refused_row = if is_outvoted { doubtful.map(at => at + 2) } else { none }
+
+  column = read(file_of_figures(figures, separator), Choices { values: "v" }) catch problem {
+    expect refused_row is some(row) and problem.message().starts_with("row {row} could be two")
+    return
+  }
+
+  expect refused_row is none
+  expect_read_by(if is_outvoted { other } else { usual }, column, figures)
+}

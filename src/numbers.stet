@@ -36,6 +36,15 @@ pub fn is_number(cell: Str) -> Bool { DecimalMark.all.any(mark => parse(cell, ma
 pub fn read_series(cells: [Text], likely_mark: DecimalMark) -> Series {
   claim if succeeds { result.values.size == cells.size }
 
+  // No cell's number depends on the others: if both marks can read it, it's read by the usual one.
+  claim if succeeds {
+    every at, cell in cells {
+      if fits_both_marks(cell) {
+        result.values[at] == parse(cell, likely_mark).map(number => number.in_units(result.places))
+      }
+    }
+  }
+
   with_point = cells.count(cell => parse(cell, :point) is not none)
   with_comma = cells.count(cell => parse(cell, :comma) is not none)
   mark: DecimalMark = if with_point > with_comma {
@@ -58,6 +67,10 @@ pub fn read_series(cells: [Text], likely_mark: DecimalMark) -> Series {
   }
 
   Series { values: parsed.map(cell => cell.map(number => number.in_units(places))), places, mark }
+}
+
+spec fn fits_both_marks(cell: Str) -> Bool {
+  parse(cell, :point) is not none and parse(cell, :comma) is not none
 }
 
 fn Number.in_units(self, places: Size) -> Integer {
