@@ -8,7 +8,6 @@
   own bandage, so the three can be counted against each other.
 - **Where is the foot of a hanging stem?** Here it's the lower end, so a W never turns into an M.
 - **Should a doubtful file be refused?** Here each of these is stitched by a guess, with no warning:
-  - One mistyped `"1,15"` among `"1,200"` and `950` makes the comma the decimal mark, so 1,200 is 1.2.
   - An unquoted `Jan,1,200,` under `month,sales,note` is 1, since the extra cell is empty.
   - A lone column of `1,5` and `2,5`, with no header, is two columns, and both values are 5.
   - With no header, a first value such as `#DIV/0!` is taken for the column's name, and leaves no dent.
@@ -28,6 +27,8 @@
    named, or over one that holds exactly what was read.
 8. Saving never replaces a file that has anything in it, unless it looks like this tool's own picture
    or letters.
+9. Unless `--decimal` is given, a cell that could be two different numbers is read by the file's usual
+   mark, or the file is refused.
 
 ## Other rules
 - The default column is the first, after column 1, in which at least half of the filled cells are
@@ -47,8 +48,8 @@
 - A number may have an exponent, a currency symbol, a percent sign, groups of three digits, or
   brackets for a negative. The symbol may be on either side of the sign or the brackets. 12% is
   stitched as 12.
-- A column has one decimal mark, whichever makes numbers of more of its cells. In a tie it's a comma
-  if semicolons separate the cells, and otherwise a point.
+- `--decimal` changes no other guess. A cell that fits either mark counts as a number in those, so a
+  first value that doesn't fit the chosen mark is a dent, and not a header.
 - Numbers are exact. One with a digit over 1,000 places from the decimal mark is refused.
 - The scale is linear and starts at zero, so a huge outlier makes the other stems short.
 - The label and value under a track are cut to 11 characters, and shown whole on hover. The border

@@ -9,9 +9,15 @@ and the snake lies at the far end with a bandage for each.
     tmp/main examples/sales.csv --letters           # JJJZZZJOW_OJ, and why
     seq -5 20 | tmp/main > tmp/calm.svg
 
-It guesses the separator, the header, the column and the labels. `--separator`, `--header`,
-`--column` and `--label` override those, as `--help` explains. It exits with 1 for data that it can't
-stitch, 2 for a wrong option or a file that it can't read, and 3 if it can't write.
+It guesses the separator, the header, the column, the labels and the decimal mark. `--separator`,
+`--header`, `--column`, `--label` and `--decimal` override those, as `--help` explains. It exits with
+1 for data that it can't stitch, 2 for a wrong option or a file that it can't read, and 3 if it can't
+write.
+
+A column has one decimal mark, and a cell that's no number under it leaves a dent. The usual mark is a
+comma where semicolons separate the cells, and otherwise a point. The other mark is guessed if it
+makes numbers of more cells. But if some cell is then a different number under each, as 1,200 is, the
+file is refused with that cell's row. Say which you mean with `--decimal point` or `--decimal comma`.
 
 `--out` replaces a file only if it's empty or looks like this tool's own output, and never if it's the
 input. A picture begins with `<svg`. In letters, the first line has only J, O, W, Z and `_`, and each
@@ -49,13 +55,17 @@ These hold for any numbers, once they've been read:
 The proofs stop at those letters, lengths and spaces, and none is about the SVG that's drawn from
 them. They assume that `big` and the standard library keep their own claims.
 
+Two things are proved of a column's cells, unless the file is refused. Given a decimal mark, each cell
+is read by it. Given none, a cell that fits both marks is read by the usual one. What a cell means
+under a mark, which mark is usual and which files are refused are only tested.
+
 It's also proved that the tool changes no file but its output, and saves that only after three checks:
 that it isn't the file that was named, that it doesn't hold the same bytes as the input, and that
 it's safe to replace. They're made before the save, so they miss what another program writes there
 in between.
 
 ## What's only tested
-- Reading the CSV and its numbers, the guesses, and the exit codes.
+- Reading the options, the CSV and its numbers, the guesses, and the exit codes.
 - That those checks recognize the input under another name or as standard input, and tell the tool's
   own output from any other file.
 - The wording of the notes, and that the border shows all of each one, clear of the others.

@@ -9,6 +9,7 @@ pub data Choices {
   labels: Text? = none,
   has_header: Bool? = none,
   separator: csv.Separator? = none,
+  decimal_mark: numbers.DecimalMark? = none,
 }
 
 // `number` is the one that a spreadsheet shows beside the row, and `cell` is the value as written.
@@ -29,6 +30,7 @@ pub type Problem =
   | no_such_column(wanted: Text, first_row: List<Text>)
   | extra_cells(row: Size)
   | out_of_range(row: Size)
+  | ambiguous(row: Size)
 
 pub fn Problem.message(self) -> Text {
   match self {
@@ -42,6 +44,8 @@ pub fn Problem.message(self) -> Text {
       "row {row} has more cells than the first row; quote its cells, or use --separator"
     :out_of_range(row) =>
       "row {row} has a digit over {numbers.max_places} places from the decimal mark"
+    :ambiguous(row) =>
+      "row {row} could be two different numbers; choose with --decimal point or --decimal comma"
   }
 }
 
@@ -68,9 +72,16 @@ pub fn read(file: [u8], choices: Choices) -> Column {
   rows = body.map(record => record.row(value_at, label_at))
   if rows.is_empty() { fail Problem.no_rows }
 
-  likely_mark: numbers.DecimalMark = if separator == ';' { :comma } else { :point }
-  series = numbers.read_series(rows.map(row => row.cell), likely_mark) catch e {
-    fail Problem.out_of_range(rows[e.at].number)
+  usual_mark: numbers.DecimalMark = if separator == ';' { :comma } else { :point }
+  series = numbers.read_series(
+    rows.map(row => row.cell),
+    usual_mark,
+    choices.decimal_mark,
+  ) catch e {
+    match e {
+      numbers.OutOfRange(cell) => fail Problem.out_of_range(rows[cell.at].number)
+      numbers.Ambiguous(cell) => fail Problem.ambiguous(rows[cell.at].number)
+    }
   }
 
   top = first.cell(value_at)

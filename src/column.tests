@@ -245,3 +245,20 @@ test "a cell with two readings gets the usual one, or the file is refused" (figu
   expect refused_row is none
   expect_read_by(if is_outvoted { other } else { usual }, column, figures)
 }
+
+test "a chosen decimal mark reads every cell, and loses no row" (figures: Figures) {
+  (separator, mark) = (each(",", ";"), each(numbers.DecimalMark.all))
+  column = read(file_of_figures(figures, separator), Choices { values: "v", decimal_mark: mark })
+  expect_read_by(mark, column, figures)
+}
+
+test "a first value that doesn't fit the chosen mark isn't lost as a header" {
+  expect summary("Jan;1,15\nFeb;2\n", Choices { decimal_mark: :point })
+    == "Column 2: Jan=1,15 Feb=2"
+}
+
+test "only the stitched column can be ambiguous, and the row is the spreadsheet's" {
+  file = "k\tv\tw\n\na\t1\t1,5\nb\t2\t1,200\nc\t3\t1,300\n"
+  expect summary(file) == "v: a=1 b=2 c=3"
+  expect summary(file, Choices { values: "w" }) fails :ambiguous(4)
+}

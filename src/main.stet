@@ -5,6 +5,7 @@ import io
 import printf
 import system
 import ./column
+import ./numbers
 import ./picture
 import ./replacing
 import ./story
@@ -16,13 +17,14 @@ claim never uses io.save_or_print except [run]
 // Turns a CSV column into an embroidered dune, where a sidewinder prints one track per row and
 // falls over whatever is odd.
 data Options {
-  file: cli.FileOrDash?,  // the CSV file (standard input if it's left out)
-  out: cli.File?,         // save to this file instead of printing
-  letters: Bool,          // write the letters and their causes as text, instead of an SVG
-  column: Text?,          // the column to stitch, by its name or its number from 1
-  label: Text?,           // the column that labels the rows
-  header: Answer?,        // whether the first row names the columns
-  separator: Separator?,  // what separates the cells
+  file: cli.FileOrDash?,          // the CSV file (standard input if it's left out)
+  out: cli.File?,                 // save to this file instead of printing
+  letters: Bool,                  // write the letters and their causes as text, instead of an SVG
+  column: Text?,                  // the column to stitch, by its name or its number from 1
+  label: Text?,                   // the column that labels the rows
+  header: Answer?,                // whether the first row names the columns
+  separator: Separator?,          // what separates the cells
+  decimal: numbers.DecimalMark?,  // the stitched column's decimal mark
 }
 
 Options is cli.Cli {
@@ -31,7 +33,8 @@ Options is cli.Cli {
   column as "-c --column COLUMN",
   label as "-l --label COLUMN",
   header as "--header",
-  separator as "--separator"
+  separator as "--separator",
+  decimal as "--decimal"
 }
 
 type Answer = yes | no
@@ -49,6 +52,7 @@ fn Options.choices(self) -> column.Choices {
     labels: @label,
     has_header: @header.map(answer => answer is :yes),
     separator: @separator?.symbol,
+    decimal_mark: @decimal,
   }
 }
 

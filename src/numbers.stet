@@ -19,6 +19,9 @@ data Number { is_negative: Bool, digits: Text, exponent: Int }
 // The cell at this position has a digit that's more than `max_places` from the decimal mark.
 pub data OutOfRange { at: Size }
 
+// The cell at this position is a different number under each mark, and the file can't settle which.
+pub data Ambiguous { at: Size }
+
 // A column's numbers, each a whole count of 10^-`places`. A cell with no number is none.
 pub data Series { values: List<Integer?>, places: Size, mark: DecimalMark }
 
@@ -32,29 +35,31 @@ pub fn is_blank(cell: Str) -> Bool { words_for_nothing.has(cell.lower_ascii()) }
 // Whether the cell is a number with either decimal mark.
 pub fn is_number(cell: Str) -> Bool { DecimalMark.all.any(mark => parse(cell, mark) is not none) }
 
-// Uses the decimal mark that makes numbers of more cells, or `likely_mark` if they tie.
-pub fn read_series(cells: [Text], likely_mark: DecimalMark) -> Series {
+// Guesses the decimal mark, unless one was chosen.
+pub fn read_series(
+  cells: [Text],
+  usual_mark: DecimalMark,
+  chosen_mark: DecimalMark? = none,
+) -> Series {
   claim if succeeds { result.values.size == cells.size }
 
-  // No cell's number depends on the others: if both marks can read it, it's read by the usual one.
-  claim if succeeds {
+  // A chosen mark reads every cell, whether or not that makes a number of it.
+  claim if succeeds and chosen_mark is some(chosen) {
+    every at, cell in cells {
+      result.values[at] == parse(cell, chosen).map(number => number.in_units(result.places))
+    }
+  }
+
+  // Otherwise a cell that fits both marks is read by the usual one, whatever the other cells are.
+  claim if succeeds and chosen_mark is none {
     every at, cell in cells {
       if fits_both_marks(cell) {
-        result.values[at] == parse(cell, likely_mark).map(number => number.in_units(result.places))
+        result.values[at] == parse(cell, usual_mark).map(number => number.in_units(result.places))
       }
     }
   }
 
-  with_point = cells.count(cell => parse(cell, :point) is not none)
-  with_comma = cells.count(cell => parse(cell, :comma) is not none)
-  mark: DecimalMark = if with_point > with_comma {
-    :point
-  } else if with_comma > with_point {
-    :comma
-  } else {
-    likely_mark
-  }
-
+  mark = chosen_mark else guess_mark(cells, usual_mark)
   parsed = cells.map(cell => parse(cell, mark))
   var places: Size = 0
   for at, cell in parsed {
@@ -71,6 +76,29 @@ pub fn read_series(cells: [Text], likely_mark: DecimalMark) -> Series {
 
 spec fn fits_both_marks(cell: Str) -> Bool {
   parse(cell, :point) is not none and parse(cell, :comma) is not none
+}
+
+// The mark that makes numbers of more cells, or the usual one if they tie. One typo can tip the
+// count, so the other mark mustn't change any number that the usual one reads.
+fn guess_mark(cells: [Text], usual: DecimalMark) -> DecimalMark {
+  claim if succeeds {
+    every cell in cells {
+      if fits_both_marks(cell) { parse(cell, result) == parse(cell, usual) }
+    }
+  }
+
+  other: DecimalMark = if usual is :point { :comma } else { :point }
+  with_usual = cells.count(cell => parse(cell, usual) is not none)
+  with_other = cells.count(cell => parse(cell, other) is not none)
+  if with_usual >= with_other { return usual }
+
+  for at, cell in cells {
+    if parse(cell, usual) is some(one) and parse(cell, other) is some(another) and one != another {
+      fail Ambiguous { at }
+    }
+  }
+
+  other
 }
 
 fn Number.in_units(self, places: Size) -> Integer {

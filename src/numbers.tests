@@ -1,6 +1,6 @@
 // Reads the cells and writes them back plainly, with _ for a cell that has no number.
-fn plainly(cells: List<Text>, likely_mark: DecimalMark = :point) -> Text {
-  series = read_series(cells, likely_mark)
+fn plainly(cells: List<Text>, usual_mark: DecimalMark = :point) -> Text {
+  series = read_series(cells, usual_mark)
   series.values
     .map(value => value.map(units => format(units, series.places, :point)) else "_")
     .join(" ")
@@ -39,9 +39,11 @@ test "a cell that isn't a number is never read as one" {
   expect plainly(["0.5", "1.5", cell]) == "0.5 1.5 _"
 }
 
-test "the whole column decides what a comma means" {
-  expect plainly(["1,500", "2,5"]) == "1.5 2.5"
-  expect plainly(["1,500", "2.5"], :comma) == "1500 2.5"
+test "the whole column decides what a comma means, unless that changes a number" {
+  expect plainly(["1,500", "2,5"]) fails Ambiguous { at: 0 }
+  expect plainly(["1,500", "2.5"], :comma) fails Ambiguous { at: 0 }
+  expect plainly(["1,500", "2,5"], :comma) == "1.5 2.5"
+  expect plainly(["1,500", "2.5"]) == "1500 2.5"
   expect plainly(["1.234,5", "0,125"]) == "1234.5 0.125"
   expect plainly(["1,500", "950"], :point) == "1500 950"
   expect plainly(["1,500", "950"], :comma) == "1.5 950"
