@@ -72,6 +72,23 @@ test "--decimal says which mark is meant" with scenarios {
   })
 }
 
+test "an accountant's zero is a zero" with scenarios {
+  refunds = "month,refunds\nJan, $ 120.00 \nFeb, $ -   \nMar,$-\nApr,$0.00\nMay, $ 80.00 \nJun,-\nJul, $ (40.00)\n"
+  letters = """
+    JZZZJ_J
+    Z Feb (row 3): Dozed off: it's $ - for 3 rows running, Feb to Apr.
+    Z Mar (row 4): Dozed off: it's $- for 3 rows running, Feb to Apr.
+    Z Apr (row 5): Dozed off: it's $0.00 for 3 rows running, Feb to Apr.
+    _ Jun (row 7): Fell flat on its face: “-” isn't a number.
+
+    """
+
+  with_tool(() => {
+    expect run_command("--letters", input: refunds) == CommandResult { stdout: letters }
+    expect run_command("", input: refunds).stdout.contains(">$ -</text>")
+  })
+}
+
 test "it saves its output, but never over its input" with scenarios {
   with_tool(() => {
     expect run_command("sales.csv -o out") == CommandResult {}
