@@ -262,3 +262,20 @@ test "only the stitched column can be ambiguous, and the row is the spreadsheet'
   expect summary(file) == "v: a=1 b=2 c=3"
   expect summary(file, Choices { values: "w" }) fails :ambiguous(4)
 }
+
+// All that's made of a file, but for how its cells are written.
+fn outcome(file: Str) -> Text {
+  column = read(file, Choices {}) catch problem { return problem.message() }
+  values = column.series.values.map(value => value.map(units => units.decimal()) else "_")
+  "{column.title} {column.rows.map(row => (row.number, row.label))} {values}"
+}
+
+// Expects the same header, columns, rows and numbers, if `usual` is written as `other` throughout.
+fn expect_alike(file: Str, usual: Str, other: Str) {
+  expect outcome(file.replace(usual, other)).replace(other, usual) == outcome(file)
+}
+
+test "an accountant's zero counts as any zero does, in every guess" (sheet: Sheet) {
+  file = each("", "k,v,w\n") + file_of(sheet).replace("0", "$0")
+  expect_alike(file, "$0", each("$ -", "- €", "£-", "-¥"))
+}

@@ -89,6 +89,22 @@ test "a sign, a unit and groups of digits go together in any way" (cents: u32, m
   expect plainly([cell], mark) == if is_loss and cents > 0 { "-{amount}" } else { amount }
 }
 
+// This tries every cell of up to four of these pieces.
+test "a cell with no digits is zero if it's one hyphen and one currency symbol, and else no number" {
+  pieces: List<Text> = ["", " ", "\u{a0}", "-", "−", "+", "(", "%", "x", "$", "€"]
+  start = each(pieces) + each(pieces)
+  for third in pieces {
+    for fourth in pieces {
+      cell = start + third + fourth
+      is_zero = cell.replace(" ", "").replace("\u{a0}", "") is "$-" | "-$" | "€-" | "-€"
+      expect is_number(cell) == is_zero
+      for mark in DecimalMark.all {
+        expect plainly([cell], mark) == if is_zero { "0" } else { "_" }
+      }
+    }
+  }
+}
+
 test "any cell is a number or isn't" (cell: Text) {
   series = read_series([cell], :point) catch OutOfRange(_) { return }
   expect (series.values[0] is not none) == is_number(cell)
