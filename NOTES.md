@@ -13,7 +13,6 @@
   - With no header, a first value such as `#DIV/0!` is taken for the column's name, and leaves no dent.
   - A header such as `shop,2026` or `shop,1,2,3` is data, unless an option says otherwise.
   - A blank first or last line of a one-column file is skipped, though it may be a missing value.
-- **Is an accountant's `$ -` zero?** Here it's a dent.
 
 ## Rules that must always hold
 1. Every row leaves exactly one mark, in the file's order, and a missing value leaves a dent and no
@@ -48,6 +47,8 @@
 - A number may have an exponent, a currency symbol, a percent sign, groups of three digits, or
   brackets for a negative. The symbol may be on either side of the sign or the brackets. 12% is
   stitched as 12.
+- One hyphen and one currency symbol, in either order and with any spaces, is zero, in the guesses
+  too. It's shown as written. A bare `-` is a missing value, and `$ - €` or `$ –` isn't a number.
 - `--decimal` changes no other guess. A cell that fits either mark counts as a number in those, so a
   first value that doesn't fit the chosen mark is a dent, and not a header.
 - Numbers are exact. One with a digit over 1,000 places from the decimal mark is refused.

@@ -111,6 +111,10 @@ fn Number.in_units(self, places: Size) -> Integer {
 fn parse(cell: Str, mark: DecimalMark) -> Number? {
   text = cell.replace("−", "-")
   (before, rest) = unicode.split_prefix_where(text, is_sign_or_unit)
+  if rest.is_empty() and is_accountants_zero(cell) {
+    return some(Number { is_negative: false, digits: "", exponent: 0 })
+  }
+
   (amount, after) = unicode.split_suffix_where(rest, is_sign_or_unit)
   is_negative = match (without_units(before), without_units(after)) {
     ("" | "+", "") => false
@@ -124,11 +128,21 @@ fn parse(cell: Str, mark: DecimalMark) -> Number? {
   some(Number { is_negative, digits, exponent })
 }
 
+// The accounting format writes zero as $ - or - €.
+fn is_accountants_zero(cell: Str) -> Bool {
+  match cell.char_list().filter(c => not is_gap(c)) {
+    [symbol, '-'] | ['-', symbol] => is_currency(symbol)
+    else => false
+  }
+}
+
 fn is_sign_or_unit(c: Char) -> Bool { c is '-' | '+' | '(' | ')' or is_unit(c) }
 
 fn without_units(text: Str) -> Text { unicode.split_where(text, is_unit).join("") }
 
-fn is_unit(c: Char) -> Bool { c is '%' or is_gap(c) or unicode.category(c).label == "Sc" }
+fn is_unit(c: Char) -> Bool { c is '%' or is_gap(c) or is_currency(c) }
+
+fn is_currency(c: Char) -> Bool { unicode.category(c).label == "Sc" }
 
 fn is_gap(c: Char) -> Bool { c is ' ' | '\u{a0}' | '\u{202f}' }
 
