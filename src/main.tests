@@ -89,6 +89,20 @@ test "an accountant's zero is a zero" with scenarios {
   })
 }
 
+test "a spreadsheet's error in the first row leaves a dent" with scenarios {
+  letters = """
+    _J_J
+    _ Jan (row 1): Fell flat on its face: “#DIV/0!” isn't a number.
+    _ Mar (row 3): Fell flat on its face: “#REF!” isn't a number.
+
+    """
+
+  with_tool(() => {
+    expect run_command("--letters", input: "Jan,#DIV/0!\nFeb,5%\nMar,#REF!\nApr,7%\n")
+      == CommandResult { stdout: letters }
+  })
+}
+
 test "it saves its output, but never over its input" with scenarios {
   with_tool(() => {
     expect run_command("sales.csv -o out") == CommandResult {}
