@@ -279,3 +279,19 @@ test "an accountant's zero counts as any zero does, in every guess" (sheet: Shee
   file = each("", "k,v,w\n") + file_of(sheet).replace("0", "$0")
   expect_alike(file, "$0", each("$ -", "- €", "£-", "-¥"))
 }
+
+const spreadsheet_errors: List<Text> = [
+  "#DIV/0!", "#VALUE!", "#REF!", "#NAME?", "#NUM!", "#NULL!", "#div/0!",
+]
+
+test "a spreadsheet's error counts as #N/A does, in every guess" (sheet: Sheet) {
+  file = each("", "k,v,w\n") + file_of(sheet).replace("NA", "#N/A")
+  expect_alike(file, "#N/A", each(spreadsheet_errors))
+}
+
+test "with no header, a column that starts with an error keeps every row" (sheet: Sheet) {
+  error = each(spreadsheet_errors)
+  column = read("1,{error},1\n" + file_of(sheet), Choices { values: "2" })
+  expect column.rows.map(row => row.cell) == [error] + sheet.map(row => row[1].written())
+  expect column.series.values[0] is none
+}
