@@ -10,7 +10,6 @@
 - **Should a doubtful file be refused?** Here each of these is stitched by a guess, with no warning:
   - An unquoted `Jan,1,200,` under `month,sales,note` is 1, since the extra cell is empty.
   - A lone column of `1,5` and `2,5`, with no header, is two columns, and both values are 5.
-  - With no header, a first value such as `#DIV/0!` is taken for the column's name, and leaves no dent.
   - A header such as `shop,2026` or `shop,1,2,3` is data, unless an option says otherwise.
   - A blank first or last line of a one-column file is skipped, though it may be a missing value.
 
@@ -32,6 +31,7 @@
 ## Other rules
 - The default column is the first, after column 1, in which at least half of the filled cells are
   numbers, or else column 1. Words such as NA and null don't count as filled.
+- `#N/A`, `#DIV/0!`, `#VALUE!`, `#REF!`, `#NAME?`, `#NUM!` and `#NULL!`, in any case, count as NA does.
 - Labels come from column 1, or from the first column of words if the values are in column 1. A row
   with no label is called by its number, as a spreadsheet shows it.
 - The first row is a header if `--column` or `--label` gives anything but a column's number, or if

@@ -26,7 +26,9 @@ pub data Ambiguous { at: Size }
 pub data Series { values: List<Integer?>, places: Size, mark: DecimalMark }
 
 const words_for_nothing: List<Text> = [
-  "", "-", "--", "–", "—", "?", ".", "na", "n/a", "#n/a", "nan", "null", "none", "nil",
+  "", "-", "--", "–", "—", "?", ".", "na", "n/a", "nan", "null", "none", "nil",
+  // A spreadsheet writes these where a formula has no value.
+  "#n/a", "#div/0!", "#value!", "#ref!", "#name?", "#num!", "#null!",
 ]
 
 // Whether the cell is empty, or is one of the usual ways to say so.
