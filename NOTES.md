@@ -1,17 +1,9 @@
 # Notes
 
 ## Open questions about the spec
-- **What is odd?** The spec names an outlier, a repeat and a reversal, and defines none of them. The
-  definitions in README.md are ours, chosen so that ordinary noise stays nearly all Js. But where the
-  quartiles are equal, any other value is an O, such as one 7.01 among 7s.
-- **Is ZZZ one mishap or three?** Here it's three: each row that isn't a J has its own note and its
-  own bandage, so the three can be counted against each other.
-- **Where is the foot of a hanging stem?** Here it's the lower end, so a W never turns into an M.
-- **Should a doubtful file be refused?** Here each of these is stitched by a guess, with no warning:
-  - An unquoted `Jan,1,200,` under `month,sales,note` is 1, since the extra cell is empty.
-  - A lone column of `1,5` and `2,5`, with no header, is two columns, and both values are 5.
-  - A header such as `shop,2026` or `shop,1,2,3` is data, unless an option says otherwise.
-  - A blank first or last line of a one-column file is skipped, though it may be a missing value.
+- **Should other errors, such as `#SPILL!` or `Err:502`, count as `#N/A` does?** Only the seven below
+  do. So with no header, a first value of `#SPILL!` is taken for the column's name and leaves no dent,
+  unless `--header no` is given.
 
 ## Rules that must always hold
 1. Every row leaves exactly one mark, in the file's order, and a missing value leaves a dent and no
@@ -29,6 +21,9 @@
    mark, or the file is refused.
 
 ## Other rules
+- Where the quartiles are equal, any other value is an O, even one 7.01 among 7s.
+- Each row that isn't a J is one mishap, with its own note and its own bandage, so ZZZ is three.
+- The foot of a hanging stem is its lower end, so a W never turns into an M.
 - The default column is the first, after column 1, in which at least half of the filled cells are
   numbers, or else column 1. Words such as NA and null don't count as filled.
 - `#N/A`, `#DIV/0!`, `#VALUE!`, `#REF!`, `#NAME?`, `#NUM!` and `#NULL!`, in any case, count as NA does.

@@ -11,8 +11,8 @@ and the snake lies at the far end with a bandage for each.
 
 It guesses the separator, the header, the column, the labels and the decimal mark. `--separator`,
 `--header`, `--column`, `--label` and `--decimal` override those, as `--help` explains. It exits with
-1 for data that it can't stitch, 2 for a wrong option or a file that it can't read, and 3 if it can't
-write.
+1 for data that it can't stitch, 2 for a wrong option or a file that it can't read or won't replace,
+and 3 if it can't write.
 
 A column has one decimal mark, and a cell that's no number under it leaves a dent. The usual mark is a
 comma where semicolons separate the cells, and otherwise a point. The other mark is guessed if it
@@ -35,6 +35,20 @@ with 2, so remove it or choose another name.
 The first line that fits wins, and a dent ends a trend or a repeat. A gold knot marks each stem's
 tip. Past about a month of rows, the tracks wrap onto further ridges. A row takes about 1 KB of SVG
 and a mishap 4 KB, and 100,000 rows take a few seconds.
+
+## Limits
+These files are stitched with no warning, though perhaps not as you meant:
+
+| File | How it's read | The way around it |
+|-|-|-|
+| An unquoted `Jan,1,200,` under `month,sales,note` | The sales are 1, and the note is 200. | Quote it as `"1,200"`, or write `1200`. |
+| A lone column of `1,5` and `2,5`, with no header | It's two columns, and both values are 5. | `--separator semicolon` |
+| A header of numbers, such as `shop,2026` | It's a row of data. | `--header yes` |
+| A blank first or last line in a one-column file | It's skipped, and leaves no dent. | Write `NA` or `""` on that line. |
+| A column in which every cell fits both decimal marks, such as `1.200` and `950` | It has the usual mark, so with commas or tabs between the cells, 1.200 is 1.2. | `--decimal comma` or `--decimal point` |
+
+With no header, a first value that's an unknown word, such as `#SPILL!`, is taken for the column's
+name. Give `--header no` to have it leave a dent.
 
 ## What's proved
 These hold for any numbers, once they've been read:

@@ -295,3 +295,26 @@ test "with no header, a column that starts with an error keeps every row" (sheet
   expect column.rows.map(row => row.cell) == [error] + sheet.map(row => row[1].written())
   expect column.series.values[0] is none
 }
+
+test "each of README.md's limits is as it says, and so is the way around it" {
+  expect summary("month,sales,note\nJan,1,200,\n") == "sales: Jan=1"
+  expect summary("month,sales,note\nJan,\"1,200\",\n") == "sales: Jan=1,200"
+
+  expect summary("1,5\n2,5\n") == "Column 2: 1=5 2=5"
+  expect summary("1,5\n2,5\n", Choices { separator: ';' }) == "Column 1: row 1=1,5 row 2=2,5"
+
+  expect summary("shop,2026\nA,6\n") == "Column 2: shop=2026 A=6"
+  expect summary("shop,2026\nA,6\n", Choices { has_header: true }) == "2026: A=6"
+
+  expect summary("\n1\n\n") == "Column 1: row 2=1"
+  expect summary("NA\n1\n\"\"\n") == "Column 1: row 1=NA row 2=1 row 3="
+  expect summary("\"\"\n1\nNA\n") == "Column 1: row 1= row 2=1 row 3=NA"
+
+  either = "k,v\na,1.200\nb,950\n"
+  expect read(either, Choices {}).series.mark == :point
+  expect read(either, Choices { decimal_mark: :comma }).series.mark == :comma
+
+  expect summary("Jan,#SPILL!\nFeb,6\n") == "#SPILL!: Feb=6"
+  expect summary("Jan,#SPILL!\nFeb,6\n", Choices { has_header: false })
+    == "Column 2: Jan=#SPILL! Feb=6"
+}
