@@ -1,13 +1,13 @@
 # Notes
 
 ## Open questions about the spec
-- **Should other errors, such as `#SPILL!` or `Err:502`, count as `#N/A` does?** Only the seven below
-  do. So with no header, a first value of `#SPILL!` is taken for the column's name and leaves no dent,
-  unless `--header no` is given.
+- **Which other spellings of `2026-03` are dates?** The ticket gives only that one. For now a month is
+  written as any date is, so `2026/3` and `2026.03` count too. But `2026.1` is refused, since it's
+  also what a spreadsheet makes of `2026.10`.
 
 ## Rules that must always hold
-1. Every row leaves exactly one mark, in the file's order, and a missing value leaves a dent and no
-   stem.
+1. Without `--by`, every row leaves exactly one mark, in the file's order, and a missing value leaves
+   a dent and no stem.
 2. Every accident has a real cause, and a row that has a cause is never a plain J.
 3. All stems share one scale, and negatives hang below the ridge.
 4. Tracks never hide one another, and the snake lies on none of them.
@@ -19,6 +19,11 @@
    or letters.
 9. Unless `--decimal` is given, a cell that could be two different numbers is read by the file's usual
    mark, or the file is refused.
+10. With `--by`, every period from the earliest date's to the latest's leaves exactly one mark, in
+    calendar order. Rules 2 to 9 hold, with periods in place of rows.
+11. With `--by`, every row counts exactly once, in the period that holds its date, and no stem stands
+    for a period with a row left out.
+12. The order of a date's day and month is never guessed.
 
 ## Other rules
 - Where the quartiles are equal, any other value is an O, even one 7.01 among 7s.
@@ -27,6 +32,7 @@
 - The default column is the first, after column 1, in which at least half of the filled cells are
   numbers, or else column 1. Words such as NA and null don't count as filled.
 - `#N/A`, `#DIV/0!`, `#VALUE!`, `#REF!`, `#NAME?`, `#NUM!` and `#NULL!`, in any case, count as NA does.
+  Any other error, such as `#SPILL!`, is an ordinary word.
 - Labels come from column 1, or from the first column of words if the values are in column 1. A row
   with no label is called by its number, as a spreadsheet shows it.
 - The first row is a header if `--column` or `--label` gives anything but a column's number, or if
@@ -59,3 +65,14 @@
 - `--out` refuses a file that it may not read, or whose first line is blank. A file's lines end at LF
   alone, so letters that were saved again with CR LF are refused too.
 - `-o /dev/stdout` and `-o /dev/stderr` write to the stream, even if the shell sends that to a file.
+- `--dates` and `--average` are wrong options without `--by`.
+- With `--by`, the file is refused at its first row whose label can't be read as a date, whatever the
+  reason. A file with no column of labels has no dates.
+- `3/3/2026` needs `--dates` too, though both orders agree. `3/2026` isn't a date.
+- A time and zone never move a date to another day.
+- Of several rows with the earliest or the latest date, a refusal names the first. There `2026-03`
+  counts as 1 March.
+- A mean's places come from every number in the column, even one in a period that leaves a dent. The
+  letters and stems follow the rounded mean.
+- With `--by`, the counts in a note's heading and under the title have no commas, as in 2693 rows.
+  Periods that leave a dent count among the "12 monthly totals".
