@@ -1,7 +1,11 @@
-// Picks one column out of a CSV file, with a label for each of its rows.
+// Picks one column out of a CSV file, with a label for each of its rows, or for each period.
 import csv
+import time
 import unicode
+import ./dates
 import ./numbers
+import ./periods
+import ./totals
 
 // What the user asked for. Whatever is left out is guessed. A column is a name, or a number from 1.
 pub data Choices {
@@ -10,15 +14,23 @@ pub data Choices {
   has_header: Bool? = none,
   separator: csv.Separator? = none,
   decimal_mark: numbers.DecimalMark? = none,
+  grouping: Grouping? = none,
 }
 
-// `number` is the one that a spreadsheet shows beside the row, and `cell` is the value as written.
-pub data Row { number: Size, label: Text, cell: Text }
+// How to turn the file's rows into one for each period.
+pub data Grouping { unit: periods.Unit, date_order: dates.Order? = none }
+
+// What one track shows. `cell` is its value in writing.
+pub data Row { source: Source, label: Text, cell: Text }
+
+// A row's number is the one that a spreadsheet shows beside it.
+pub type Source = row(number: Size) | period(totals.Tally)
 
 pub type Column {
   pub readonly title: Text,
   pub readonly rows: List<Row>,
   pub readonly series: numbers.Series,
+  pub readonly grouping: Grouping?,
 }
   claim @rows.size == @series.values.size
 
@@ -31,6 +43,8 @@ pub type Problem =
   | extra_cells(row: Size)
   | out_of_range(row: Size)
   | ambiguous(row: Size)
+  | bad_date(row: Size, reason: dates.Problem)
+  | too_many_periods(totals.TooManyPeriods)
 
 pub fn Problem.message(self) -> Text {
   match self {
@@ -46,6 +60,14 @@ pub fn Problem.message(self) -> Text {
       "row {row} has a digit over {numbers.max_places} places from the decimal mark"
     :ambiguous(row) =>
       "row {row} could be two different numbers; choose with --decimal point or --decimal comma"
+    :bad_date(row, :not_a_date) =>
+      "row {row} has no date such as 2026-03-09; mend it, or choose the dates' column with --label"
+    :bad_date(row, :needs_order) =>
+      "row {row} has a date with its year last; give its order with --dates dmy or --dates mdy"
+    :bad_date(row, :no_such_day) =>
+      "row {row} has a date that isn't in the calendar; mend it, or check --dates and --label"
+    :too_many_periods(span) => "there are over {totals.max_periods} periods"
+      + " from row {span.earliest_row} to row {span.latest_row}; is a date's year mistyped?"
   }
 }
 
@@ -79,20 +101,57 @@ pub fn read(file: [u8], choices: Choices) -> Column {
     choices.decimal_mark,
   ) catch e {
     match e {
-      numbers.OutOfRange(cell) => fail Problem.out_of_range(rows[cell.at].number)
-      numbers.Ambiguous(cell) => fail Problem.ambiguous(rows[cell.at].number)
+      numbers.OutOfRange(cell) => fail Problem.out_of_range(body[cell.at].number)
+      numbers.Ambiguous(cell) => fail Problem.ambiguous(body[cell.at].number)
     }
   }
 
   top = first.cell(value_at)
   title = if has_header and not top.is_empty() { visible(top) } else { "Column {value_at + 1}" }
-  Column { title, rows, series }
+  grouping = choices.grouping else return Column { title, rows, series, grouping: none }
+
+  entries = List.filled_by(body.size, at => totals.Entry {
+    row: body[at].number,
+    date: body[at].date(label_at, grouping),
+    value: series.values[at],
+  })
+
+  by_period(title, entries, series, grouping)
+}
+
+// `series` is the one that the entries' values come from.
+fn by_period(
+  title: Str,
+  entries: [totals.Entry],
+  series: numbers.Series,
+  grouping: Grouping,
+) -> Column {
+  tallies = totals.tally(entries, grouping.unit) catch e { fail Problem.too_many_periods(e) }
+  values = tallies.map(tally => tally.value())
+  (places, mark) = (series.places, series.mark)
+  rows = List.filled_by(tallies.size, at => Row {
+    source: :period(tallies[at]),
+    label: grouping.unit.label(tallies[at].period),
+    cell: values[at].map(units => numbers.format(units, places, mark)) else "",
+  })
+
+  Column { title, rows, series: numbers.Series { values, places, mark }, grouping }
+}
+
+fn Record.label(self, label_at: Size?) -> Str {
+  if label_at is some(at) { @cell(at) } else { "" }
+}
+
+fn Record.date(self, label_at: Size?, grouping: Grouping) -> time.Date {
+  dates.read(@label(label_at), grouping.date_order, grouping.unit.needs_day) catch reason {
+    fail Problem.bad_date(@number, reason)
+  }
 }
 
 fn Record.row(self, value_at: Size, label_at: Size?) -> Row {
-  label = if label_at is some(at) { @cell(at) } else { "" }
+  label = @label(label_at)
   Row {
-    number: @number,
+    source: :row(@number),
     label: if label.is_empty() { "row {@number}" } else { visible(label) },
     cell: visible(@cell(value_at)),
   }

@@ -137,7 +137,8 @@ fn expect_rows(column: Column, sheet: Sheet, value_at: Size, label_at: Size) {
   expect column.rows.map(row => row.cell) == sheet.map(row => row[value_at].written())
   for at, row in column.rows {
     label = sheet[at][label_at].written()
-    expect row.label == if label.is_empty() { "row {row.number}" } else { label }
+    :row(number) = row.source else panic("the rows aren't grouped")
+    expect row.label == if label.is_empty() { "row {number}" } else { label }
   }
 }
 
@@ -267,7 +268,7 @@ test "only the stitched column can be ambiguous, and the row is the spreadsheet'
 fn outcome(file: Str) -> Text {
   column = read(file, Choices {}) catch problem { return problem.message() }
   values = column.series.values.map(value => value.map(units => units.decimal()) else "_")
-  "{column.title} {column.rows.map(row => (row.number, row.label))} {values}"
+  "{column.title} {column.rows.map(row => (row.source, row.label))} {values}"
 }
 
 // Expects the same header, columns, rows and numbers, if `usual` is written as `other` throughout.

@@ -5,7 +5,9 @@ import io
 import printf
 import system
 import ./column
+import ./dates
 import ./numbers
+import ./periods
 import ./picture
 import ./replacing
 import ./story
@@ -25,7 +27,9 @@ data Options {
   header: Answer?,                // whether the first row names the columns
   separator: Separator?,          // what separates the cells
   decimal: numbers.DecimalMark?,  // the stitched column's decimal mark
-}
+  unit: periods.Unit?,            // stitch one total for each period, by the dates in the labels
+  dates: dates.Order?,            // with --by, how to read a date whose year is last
+} where unit is not none or dates is none, "--dates needs --by"
 
 Options is cli.Cli {
   file as "FILE",
@@ -34,7 +38,9 @@ Options is cli.Cli {
   label as "-l --label COLUMN",
   header as "--header",
   separator as "--separator",
-  decimal as "--decimal"
+  decimal as "--decimal",
+  unit as "--by",
+  dates as "--dates"
 }
 
 type Answer = yes | no
@@ -53,6 +59,7 @@ fn Options.choices(self) -> column.Choices {
     has_header: @header.map(answer => answer is :yes),
     separator: @separator?.symbol,
     decimal_mark: @decimal,
+    grouping: @unit.map(unit => column.Grouping { unit, date_order: @dates }),
   }
 }
 

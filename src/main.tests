@@ -262,3 +262,151 @@ test "a label can't send commands to the terminal" with scenarios {
     expect not printed.contains("\u{1b}") and not printed.contains("\u{202e}")
   })
 }
+
+test "an export is stitched by month" with scenarios {
+  input = """
+    date,order,amount
+    2026-03-31,1,$0.15
+    2026-01-05,2,$0.10
+    2026-05-20,3,$9.00
+    2026-02-01,4,$0.30
+    2026-01-31,5,$0.20
+    2026-05-30,6,
+    2026-05-02,7,oops
+    2026-03-01,8,$0.15
+    2026-03-01,9,$ -
+    2026-06,10,$0.30
+
+    """
+
+  letters = """
+    ZZZ__J
+    Z 2026-01 (2 rows): Dozed off: it's 0.3 for 3 months running, 2026-01 to 2026-03.
+    Z 2026-02 (1 row): Dozed off: it's 0.3 for 3 months running, 2026-01 to 2026-03.
+    Z 2026-03 (3 rows): Dozed off: it's 0.3 for 3 months running, 2026-01 to 2026-03.
+    _ 2026-04 (no rows): Fell flat on its face: nothing is dated then.
+    _ 2026-05 (3 rows): Fell flat on its face: row 7 has no number.
+
+    """
+
+  with_tool(() => {
+    expect run_command("--by month -c amount --letters", input: input)
+      == CommandResult { stdout: letters }
+  })
+}
+
+test "a week runs on into the new year" with scenarios {
+  input = """
+    when,visits
+    2026-12-20T23:59:59-05:00,4
+    2026-12-21 00:00,5
+    2026-12-28,2
+    2027/1/1,2
+    2027.01.03,1
+    2027-01-04,5
+    2027-01-18,6
+    2027-01-25,3
+
+    """
+
+  letters = """
+    JZZZ_JO
+    Z 2026-W52 (1 row): Dozed off: it's 5 for 3 weeks running, 2026-W52 to 2027-W01.
+    Z 2026-W53 (3 rows): Dozed off: it's 5 for 3 weeks running, 2026-W52 to 2027-W01.
+    Z 2027-W01 (1 row): Dozed off: it's 5 for 3 weeks running, 2026-W52 to 2027-W01.
+    _ 2027-W02 (no rows): Fell flat on its face: nothing is dated then.
+    O 2027-W04 (1 row): Startled by 3: anything under 3.125 is an outlier here.
+
+    """
+
+  with_tool(() => {
+    expect run_command("--by week --letters", input: input) == CommandResult { stdout: letters }
+  })
+}
+
+test "--dates says how to read a date whose year is last" with scenarios {
+  input = """
+    customer,date,amount
+    Ann,2/26/2024,100
+    Bo,2/27/2024 9:30 AM,110
+    Ann,2/28/2024,120
+    Cy,2/29/2024,150
+    Bo,02/29/2024,(20)
+    Ann,3/1/2024,115
+    Cy,2024-03-02,105
+    Bo,3/3/2024,"1,000.50"
+    Ann,3/3/2024,200
+
+    """
+
+  letters = """
+    JJJJWJO
+    W 2024-03-01 (1 row): Skidded down to 115, after climbing from 100 (2024-02-26) to 130.
+    O 2024-03-03 (2 rows): Startled by 1200.5: anything over 151.25 is an outlier here.
+
+    """
+
+  with_tool(() => {
+    expect run_command("--by day --dates mdy --label date --letters", input: input)
+      == CommandResult { stdout: letters }
+  })
+}
+
+fn expect_refused(options: Str, input: Str, message: Str) {
+  with_tool(() => {
+    expect run_command("{options} {each("--letters", "-o out")}", input: input)
+      == refusal(1, message)
+    expect read_file("out") is none
+  })
+}
+
+fn no_date_in(row: Int) -> Text {
+  "row {row} has no date such as 2026-03-09; mend it, or choose the dates' column with --label"
+}
+
+test "the order of a date is never guessed" with scenarios {
+  expect_refused(
+    "--by year",
+    "date,sales\n13/01/2026,5\n14/01/2026,6\n",
+    "row 2 has a date with its year last; give its order with --dates dmy or --dates mdy",
+  )
+}
+
+test "a date in the other order is refused" with scenarios {
+  expect_refused(
+    "--by year --dates mdy",
+    "date,sales\n12/01/2026,5\n13/01/2026,6\n",
+    "row 3 has a date that isn't in the calendar; mend it, or check --dates and --label",
+  )
+}
+
+test "the first row with no date refuses the file" with scenarios {
+  (unit, input, row) = each(
+    ("month", "date,sales\n2026-02-28,5\n2026-02-29,6\nTotal,11\n", 3),
+    ("month", "date,sales\n2026-02-28,5\n\n,\n3/9/2026,6\n", 4),
+    ("month", "date,sales\n3/9/26,5\n", 2),
+    ("year", "5\n6\n", 1),
+    ("day", "2026-03-09,5\n2026-03,6\n", 2),
+    ("week", "2026-03-09,5\n2026-03,6\n", 2),
+  )
+
+  expect_refused("--by {unit}", input, no_date_in(row))
+}
+
+test "a mistyped year is refused" with scenarios {
+  expect_refused(
+    "--by day",
+    "date,sales\n2026-01-01,5\n2026-01-02,6\n2062-01-03,7\n2026-01-04,8\n",
+    "there are over 10000 periods from row 2 to row 4; is a date's year mistyped?",
+  )
+}
+
+test "--by and --dates take only their own words, and --dates needs --by" with scenarios {
+  with_tool(() => {
+    options = each("--by hour", "--by Month", "--by months", "--by day --dates ymd")
+    expect run_command("sales.csv {options}").exit_code == 2
+
+    alone = run_command("sales.csv --dates dmy")
+    expect alone.exit_code == 2 and alone.stderr.contains("--dates needs --by")
+  })
+}

@@ -1,7 +1,7 @@
 // What happened to the snake on its way along a column, in letters and in words.
 import big { Integer }
 import ./accidents { Letter, Mark }
-import ./column { Column }
+import ./column { Column, Row }
 import ./numbers
 
 // An accident at the column's row `at`.
@@ -54,7 +54,10 @@ fn cause_of(mark: Mark, column: Column, at: Size) -> Text? {
       "Startled by {cell}: anything over {fence_text(fence, column.series)} is an outlier here."
     :too_low(fence) =>
       "Startled by {cell}: anything under {fence_text(fence, column.series)} is an outlier here."
-    :repeat(run) => "Dozed off: it's {cell} for {run.end - run.first} rows running, {rows[run.first].label} to {rows[run.end - 1].label}."
+    :repeat(run) => {
+      noun = column.grouping?.unit.name else "row"
+      "Dozed off: it's {cell} for {counted(run.end - run.first, noun)} running, {rows[run.first].label} to {rows[run.end - 1].label}."
+    }
     :reversal(trend) => {
       (turn, course) = if trend.direction is :rise {
         ("down", "climbing")
@@ -65,11 +68,22 @@ fn cause_of(mark: Mark, column: Column, at: Size) -> Text? {
       start = rows[trend.first]
       "Skidded {turn} to {cell}, after {course} from {start.cell} ({start.label}) to {rows[at - 1].cell}."
     }
-    :missing => {
-      reason = if cell.is_empty() { "the value is missing" } else { "“{cell}” isn't a number" }
-      "Fell flat on its face: {reason}."
-    }
+    :missing => "Fell flat on its face: {why_missing(rows[at])}."
   }
+}
+
+fn why_missing(row: Row) -> Text {
+  match row.source {
+    :row(_) if row.cell.is_empty() => "the value is missing"
+    :row(_) => "“{row.cell}” isn't a number"
+    :period(tally) if tally.blank_row is some(number) => "row {number} has no number"
+    :period(_) => "nothing is dated then"
+  }
+}
+
+// Unlike `with_noun`, this puts no commas in the count.
+fn counted(count: Int, noun: Str) -> Text {
+  if count == 1 { "1 {noun}" } else { "{count} {noun}s" }
 }
 
 // An eighth is 125 thousandths.
@@ -77,10 +91,14 @@ fn fence_text(eighths: Integer, series: numbers.Series) -> Text {
   numbers.format(eighths.mul_int(125), series.places + 3, series.mark)
 }
 
-// The row's label, with its number too, since labels can repeat.
+// A row's label has its number too, since labels can repeat. A period's has its count of rows.
 pub fn Story.heading(self, mishap: Mishap) -> Text {
-  position = "row {@column.rows[mishap.at].number}"
-  if mishap.label == position { position } else { "{mishap.label} ({position})" }
+  detail = match @column.rows[mishap.at].source {
+    :row(number) => "row {number}"
+    :period(tally) => if tally.row_count == 0 { "no rows" } else { counted(tally.row_count, "row") }
+  }
+
+  if mishap.label == detail { detail } else { "{mishap.label} ({detail})" }
 }
 
 // The letters on one line, and then a line for each mishap.

@@ -1,4 +1,5 @@
 import ./column as columns
+import ./periods
 
 fn lines_of(file: Str) -> List<Text> { tell(columns.read(file, columns.Choices {})).lines() }
 
@@ -32,4 +33,24 @@ test "a cause keeps the whole of a long label" {
   label = "x".repeat(500)
   expect lines_of("k,v\n{label},1\nb,1\nc,1\n")[2]
     == "Z b (row 3): Dozed off: it's 1 for 3 rows running, {label} to c."
+}
+
+fn lines_by(unit: periods.Unit, file: Str) -> List<Text> {
+  tell(columns.read(file, columns.Choices { grouping: columns.Grouping { unit } })).lines()
+}
+
+test "a doze counts its periods by their name" {
+  (unit, days, words): (periods.Unit, [Str; 3], Str) = each(
+    (:day, ["2026-1-1", "2026-1-2", "2026-1-3"], "3 days running, 2026-01-01 to 2026-01-03."),
+    (:quarter, ["2026-09", "2026-10", "2027-03"], "3 quarters running, 2026-Q3 to 2027-Q1."),
+    (:year, ["2025-12", "2026-01", "2027-06"], "3 years running, 2025 to 2027."),
+  )
+
+  expect lines_by(unit, days.map(day => "{day},5\n").join(""))[1].ends_with(words)
+}
+
+test "a total is written plainly, with the column's decimal mark" {
+  file = "k;v\n" + "2026-01;1.000,25 €\n".repeat(1000) + "2026-01;0,50\n"
+  expect lines_by(:month, file + "2026-02;1\n2026-03;1\n2026-04;1\n2026-05;1\n")[1]
+    == "O 2026-01 (1001 rows): Startled by 1000250,5: anything over 1 is an outlier here."
 }
