@@ -39,10 +39,9 @@ fn chart_of(text: Str) -> List<Text>? {
 }
 
 pub fn draw(story: Story, width: Size) -> Html {
-  tally = "{story.letters.size.with_noun("row", "rows")}, {story.mishaps.size.with_noun("mishap", "mishaps")}"
   """
     {title(story.column.title, width)}
-    {lettering.line(tally, :remark, width / 2, 116)}
+    {lettering.line(story.subtitle(), :remark, width / 2, 116)}
     {cactus(Point(30.0, 22.0))}{sun(Point(F64(width - 121), 22.0))}
     """
 }

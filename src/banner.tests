@@ -1,4 +1,5 @@
 import ./column
+import ./periods
 import ./story as stories
 
 test "a name is charted in capitals" {
@@ -25,3 +26,24 @@ test "the banner names the column, and counts its rows and mishaps" {
   svg = draw(stories.tell(column.read("k,Umsätze\na,1\nb,\nc,2\n", column.Choices {})), 900).xml()
   expect svg.contains(each(">Umsätze<", ">3 rows, 1 mishap<"))
 }
+
+fn banner_by(grouping: column.Grouping, file: Str) -> Text {
+  draw(stories.tell(column.read(file, column.Choices { grouping })), 900).xml()
+}
+
+test "by period, the banner keeps its title, and counts the totals and the file's rows" {
+  file = "k,Umsätze\n2026-01-01,1\n" + "2026-12-31,1\n".repeat(2692)
+  (unit, subtitle): (periods.Unit, Text) = each(
+    (:day, "365 daily totals from 2693 rows, 363 mishaps"),
+    (:week, "53 weekly totals from 2693 rows, 51 mishaps"),
+    (:month, "12 monthly totals from 2693 rows, 10 mishaps"),
+    (:quarter, "4 quarterly totals from 2693 rows, 2 mishaps"),
+    (:year, "1 yearly total from 2693 rows, 0 mishaps"),
+  )
+
+  svg = banner_by(column.Grouping { unit }, file)
+  expect svg.contains(">Umsätze<") and svg.contains(">{subtitle}<")
+}
+
+expect banner_by(column.Grouping { unit: :day }, "2026-01-01,1\n2026-01-01,\n")
+  .contains(">1 daily total from 2 rows, 1 mishap<")

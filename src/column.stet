@@ -26,6 +26,10 @@ pub data Row { source: Source, label: Text, cell: Text }
 // A row's number is the one that a spreadsheet shows beside it.
 pub type Source = row(number: Size) | period(totals.Tally)
 
+pub fn Source.row_count(self) -> Size {
+  if self is :period(tally) { tally.row_count } else { 1 }
+}
+
 pub type Column {
   pub readonly title: Text,
   pub readonly rows: List<Row>,

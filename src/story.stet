@@ -101,6 +101,17 @@ pub fn Story.heading(self, mishap: Mishap) -> Text {
   if mishap.label == detail { detail } else { "{mishap.label} ({detail})" }
 }
 
+// What was stitched, and how many mishaps it had.
+pub fn Story.subtitle(self) -> Text {
+  (tracks, mishaps) = (@letters.size, @mishaps.size)
+  some(grouping) =
+    @column.grouping else return "{tracks.with_noun("row")}, {mishaps.with_noun("mishap")}"
+
+  stitched = counted(tracks, "{grouping.unit.adjective} total")
+  row_count = @column.rows.sum(row => row.source.row_count())
+  "{stitched} from {counted(row_count, "row")}, {counted(mishaps, "mishap")}"
+}
+
 // The letters on one line, and then a line for each mishap.
 pub fn Story.lines(self) -> List<Text> {
   [@letters.map(letter => letter.symbol).join("")]
