@@ -47,3 +47,6 @@ test "by period, the banner keeps its title, and counts the totals and the file'
 
 expect banner_by(column.Grouping { unit: :day }, "2026-01-01,1\n2026-01-01,\n")
   .contains(">1 daily total from 2 rows, 1 mishap<")
+
+expect banner_by(column.Grouping { unit: :week, summary: :average }, "2026-03-09,1\n".repeat(7))
+  .contains(">1 weekly average from 7 rows, 0 mishaps<")

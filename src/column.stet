@@ -18,7 +18,11 @@ pub data Choices {
 }
 
 // How to turn the file's rows into one for each period.
-pub data Grouping { unit: periods.Unit, date_order: dates.Order? = none }
+pub data Grouping {
+  unit: periods.Unit,
+  date_order: dates.Order? = none,
+  summary: totals.Summary = :total,
+}
 
 // What one track shows. `cell` is its value in writing.
 pub data Row { source: Source, label: Text, cell: Text }
@@ -131,8 +135,8 @@ fn by_period(
   grouping: Grouping,
 ) -> Column {
   tallies = totals.tally(entries, grouping.unit) catch e { fail Problem.too_many_periods(e) }
-  values = tallies.map(tally => tally.value())
-  (places, mark) = (series.places, series.mark)
+  values = tallies.map(tally => tally.value(grouping.summary))
+  (places, mark) = (series.places + grouping.summary.extra_places, series.mark)
   rows = List.filled_by(tallies.size, at => Row {
     source: :period(tallies[at]),
     label: grouping.unit.label(tallies[at].period),

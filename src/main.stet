@@ -11,6 +11,7 @@ import ./periods
 import ./picture
 import ./replacing
 import ./story
+import ./totals
 
 // The only change to any file is the save in `run`.
 claim never uses files except [files.read, io.save_or_print]
@@ -29,7 +30,10 @@ data Options {
   decimal: numbers.DecimalMark?,  // the stitched column's decimal mark
   unit: periods.Unit?,            // stitch one total for each period, by the dates in the labels
   dates: dates.Order?,            // with --by, how to read a date whose year is last
-} where unit is not none or dates is none, "--dates needs --by"
+  average: Bool,                  // with --by, stitch each period's mean instead of its total
+}
+  where unit is not none or dates is none, "--dates needs --by",
+    unit is not none or not average, "--average needs --by"
 
 Options is cli.Cli {
   file as "FILE",
@@ -53,13 +57,14 @@ table Separator | symbol: csv.Separator {
 }
 
 fn Options.choices(self) -> column.Choices {
+  summary: totals.Summary = if @average { :average } else { :total }
   column.Choices {
     values: @column,
     labels: @label,
     has_header: @header.map(answer => answer is :yes),
     separator: @separator?.symbol,
     decimal_mark: @decimal,
-    grouping: @unit.map(unit => column.Grouping { unit, date_order: @dates }),
+    grouping: @unit.map(unit => column.Grouping { unit, date_order: @dates, summary }),
   }
 }
 

@@ -410,3 +410,45 @@ test "--by and --dates take only their own words, and --dates needs --by" with s
     expect alone.exit_code == 2 and alone.stderr.contains("--dates needs --by")
   })
 }
+
+test "--average stitches each period's mean" with scenarios {
+  input = """
+    Datum;Grad
+    31.03.2025;-0,5
+    01.02.2025;0
+    02.02.2025;0
+    03.02.2025;0
+    04.02.2025;0
+    05.02.2025;0
+    06.02.2025;0
+    07.02.2025;0
+    01.04.2025;10,50
+    01.07.2025;11
+    01.10.2025;10
+    01.01.2026;30
+    02.01.2026;30
+    03.01.2026;32
+
+    """
+
+  letters = """
+    OJJJO
+    O 2025-Q1 (8 rows): Startled by -0,063: anything under 8,5 is an outlier here.
+    O 2026-Q1 (3 rows): Startled by 30,667: anything over 12,5 is an outlier here.
+
+    """
+
+  with_tool(() => {
+    expect run_command("--by quarter --average --dates dmy --letters", input: input)
+      == CommandResult { stdout: letters }
+  })
+}
+
+test "--average needs --by" with scenarios {
+  with_tool(() => {
+    alone = run_command("--average --letters", input: "date,sales\n2026-01-01,5\n")
+    expect alone.exit_code == 2
+      and alone.stdout == ""
+      and alone.stderr.contains("--average needs --by")
+  })
+}

@@ -15,6 +15,12 @@ pub data Tally { period: Int, row_count: Size, total: Integer, blank_row: Size? 
 
 pub data TooManyPeriods { earliest_row: Size, latest_row: Size }
 
+// What a period's value is. It has this many more decimal places than its rows' numbers need.
+pub table Summary | extra_places: Size {
+  total           | 0
+  average         | 2
+}
+
 // One tally for each period, from the earliest date's to the latest's.
 pub fn tally(entries: [Entry], unit: Unit) -> List<Tally> {
   require not entries.is_empty()
@@ -48,6 +54,13 @@ fn Tally.add(edit self, entry: Entry) {
 }
 
 // A period has no value if it has no rows, or if its total would leave one out.
-pub fn Tally.value(self) -> Integer? {
-  if @row_count == 0 or @blank_row is not none { none } else { @total }
+pub fn Tally.value(self, summary: Summary) -> Integer? {
+  if @row_count == 0 or @blank_row is not none { return none }
+  match summary {
+    :total => @total
+    :average => {
+      scaled = @total.mul_int(10.pow(summary.extra_places))
+      scaled.div_rounded(Integer.from_int(@row_count), :half_up)
+    }
+  }
 }
