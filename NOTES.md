@@ -68,6 +68,8 @@
 - `--dates` and `--average` are wrong options without `--by`.
 - With `--by`, the file is refused at its first row whose label can't be read as a date, whatever the
   reason. A file with no column of labels has no dates.
+- With `--by`, a first row whose label is a date isn't guessed to be a header, even if its value is a
+  word. So it leaves a dent, and isn't left out of its period's total.
 - `3/3/2026` needs `--dates` too, though both orders agree. `3/2026` isn't a date.
 - A time and zone never move a date to another day.
 - Of several rows with the earliest or the latest date, a refusal names the first. There `2026-03`

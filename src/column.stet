@@ -93,11 +93,7 @@ pub fn read(file: [u8], choices: Choices) -> Column {
   has_header = choices.has_header else guess_header(records, choices)
   body = records[if has_header { 1 } else { 0 }..]
   value_at = find_values(records, choices, has_header)
-  label_at = if choices.labels is some(wanted) {
-    some(find_column(first, wanted, has_header))
-  } else {
-    guess_labels(records, body, value_at)
-  }
+  label_at = find_labels(records, choices, has_header, value_at)
 
   rows = body.map(record => record.row(value_at, label_at))
   if rows.is_empty() { fail Problem.no_rows }
@@ -254,6 +250,11 @@ fn find_values(records: [Record], choices: Choices, has_header: Bool) -> Size {
   find_column(records[0], wanted, has_header)
 }
 
+fn find_labels(records: [Record], choices: Choices, has_header: Bool, value_at: Size) -> Size? {
+  if choices.labels is some(wanted) { return find_column(records[0], wanted, has_header) }
+  guess_labels(records, records[if has_header { 1 } else { 0 }..], value_at)
+}
+
 fn guess_header(records: [Record], choices: Choices) -> Bool {
   first = records[0]
   for choice in [choices.values, choices.labels] {
@@ -261,8 +262,16 @@ fn guess_header(records: [Record], choices: Choices) -> Bool {
     if choice is some(wanted) and find_number(first, wanted) is none { return true }
   }
 
-  top = first.cell(find_values(records, choices, has_header: false))
+  value_at = find_values(records, choices, has_header: false)
+  top = first.cell(value_at)
   if top.is_empty() or numbers.is_number(top) { return false }
+
+  // If a dated row were taken for the header, its period's total would leave it out.
+  if choices.grouping is some(grouping) {
+    label_at = find_labels(records, choices, has_header: false, value_at: value_at)
+    if dates.looks_like_one(first.label(label_at), grouping.unit.needs_day) { return false }
+  }
+
   if is_word(top) { return true }
 
   // NA may be a missing value or North America, so see if other columns of numbers have names.

@@ -341,3 +341,15 @@ test "a mean that rounds to zero has no sign" {
   expect summary(file, Choices { grouping: Grouping { unit: :year, summary: :average } })
     == "v: 2026=0"
 }
+
+test "by period, a dated first row isn't lost as a header" {
+  grouping = Grouping { unit: :month, date_order: :mdy }
+  (date, word) = (each("2026-01-31", "1/31/2026", "2026-01"), each("pending", "#SPILL!"))
+  dated = "{date},{word}\n2026-01-05,5\n2026-02-01,6\n"
+  expect summary(dated, Choices { grouping }) == "Column 2: 2026-01= 2026-02=6"
+  expect summary(dated, Choices { grouping, has_header: true }) == "{word}: 2026-01=5 2026-02=6"
+  expect summary(dated, Choices { grouping, values: word }) == "{word}: 2026-01=5 2026-02=6"
+
+  expect summary("{word},{date}\n5,2026-01-05\n", Choices { grouping }) == "Column 1: 2026-01="
+  expect summary("v,when\n5,2026-01-05\n", Choices { grouping }) == "v: 2026-01=5"
+}

@@ -28,6 +28,12 @@ pub fn read(cell: Str, order: Order?, needs_day: Bool) -> Date {
   }
 }
 
+// Whether the cell is a date, or has the form of one with its year last.
+pub fn looks_like_one(cell: Str, needs_day: Bool) -> Bool {
+  _ = read(cell, none, needs_day) catch problem { return problem is not :not_a_date }
+  true
+}
+
 // A short part is a month or a day.
 type Part = year(Int) | short(Int) | other
 
