@@ -130,6 +130,25 @@ fn by_period(
   series: numbers.Series,
   grouping: Grouping,
 ) -> Column {
+  // Each track stands for the next period, and has the value of all the rows that are dated in it.
+  claim if succeeds {
+    result.rows[0].source is :period(first) and every at, row in result.rows {
+      row.source is :period(tally)
+        and tally.period == first.period + at
+        and totals.is_tally_of(tally, entries, grouping.unit)
+        and row.label == grouping.unit.label(tally.period)
+        and result.series.values[at] == tally.value(grouping.summary)
+    }
+  }
+
+  // Every row has its period's track, and a row with no number leaves that track with no value.
+  claim if succeeds and result.rows[0].source is :period(first) {
+    every entry in entries {
+      at = grouping.unit.period_of(entry.date) - first.period
+      0 <= at < result.rows.size and (entry.value is not none or result.series.values[at] is none)
+    }
+  }
+
   tallies = totals.tally(entries, grouping.unit) catch e { fail Problem.too_many_periods(e) }
   values = tallies.map(tally => tally.value(grouping.summary))
   (places, mark) = (series.places + grouping.summary.extra_places, series.mark)

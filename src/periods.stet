@@ -33,3 +33,20 @@ pub fn Unit.label(self, period: Int) -> Text {
     :year => "{period}"
   }
 }
+
+spec fn share_a_period(one: Date, other: Date, unit: Unit) -> Bool {
+  same_year = one.year == other.year
+  match unit {
+    :day => one == other
+    :week => one.day_number() - one.weekday() == other.day_number() - other.weekday()
+    :month => same_year and one.month == other.month
+    :quarter => same_year and one.month.ceil_div(3) == other.month.ceil_div(3)
+    :year => same_year
+  }
+}
+
+// Two dates get one number just if they're in one period, and a later date never gets a lower one.
+pub proof fn numbers_follow_the_calendar(unit: Unit, one: Date, other: Date) {
+  claim (unit.period_of(one) == unit.period_of(other)) == share_a_period(one, other, unit)
+  claim if one <= other { unit.period_of(one) <= unit.period_of(other) }
+}

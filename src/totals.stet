@@ -21,9 +21,49 @@ pub table Summary | extra_places: Size {
   average         | 2
 }
 
+// Whether the tally is of all the entries that are dated in its period, and of no others.
+pub spec fn is_tally_of(tally: Tally, entries: [Entry], unit: Unit) -> Bool {
+  own = entries.filter(entry => unit.period_of(entry.date) == tally.period)
+  tally.row_count == own.size
+    and tally.total.value() == entries.sum(entry => share_of(entry, tally.period, unit))
+    and tally.blank_row == own.first_where(entry => entry.value is none)?.row
+}
+
+// What the entry adds to the period's total.
+spec fn share_of(entry: Entry, period: Int, unit: Unit) -> Int {
+  if unit.period_of(entry.date) == period and entry.value is some(number) {
+    number.value()
+  } else {
+    0
+  }
+}
+
 // One tally for each period, from the earliest date's to the latest's.
 pub fn tally(entries: [Entry], unit: Unit) -> List<Tally> {
   require not entries.is_empty()
+  claim if succeeds {
+    every at, found in result {
+      found.period == result[0].period + at and is_tally_of(found, entries, unit)
+    }
+  }
+
+  // No row is lost or counted twice, and neither end is empty.
+  claim if succeeds {
+    every entry in entries {
+      0 <= unit.period_of(entry.date) - result[0].period < result.size
+    }
+  }
+
+  claim if succeeds { result.sum(found => found.row_count) == entries.size }
+  claim if succeeds {
+    result[0].row_count > 0 and result[result.size - 1].row_count > 0
+  }
+
+  claim fails == any one in entries {
+    any other in entries {
+      unit.period_of(other.date) - unit.period_of(one.date) >= 10_000
+    }
+  }
 
   earliest = entries.min_by(entry => entry.date) else panic("there's an entry")
   latest = entries.max_by(entry => entry.date) else panic("there's an entry")
@@ -40,7 +80,15 @@ pub fn tally(entries: [Entry], unit: Unit) -> List<Tally> {
     blank_row: none,
   })
 
-  for entry in entries { tallies[unit.period_of(entry.date) - first].add(entry) }
+  for done, entry in entries {
+    invariant tallies.size == period_count and tallies.sum(found => found.row_count) == done
+    invariant every at, found in tallies {
+      found.period == first + at and is_tally_of(found, entries[..done], unit)
+    }
+
+    tallies[unit.period_of(entry.date) - first].add(entry)
+  }
+
   tallies
 }
 
@@ -55,6 +103,14 @@ fn Tally.add(edit self, entry: Entry) {
 
 // A period has no value if it has no rows, or if its total would leave one out.
 pub fn Tally.value(self, summary: Summary) -> Integer? {
+  claim (result is none) == (@row_count == 0 or @blank_row is not none)
+  claim if result is some(value) {
+    match summary {
+      :total => value == @total
+      :average => is_nearest(value.value(), 100 * @total.value(), @row_count)
+    }
+  }
+
   if @row_count == 0 or @blank_row is not none { return none }
   match summary {
     :total => @total
@@ -63,4 +119,10 @@ pub fn Tally.value(self, summary: Summary) -> Integer? {
       scaled.div_rounded(Integer.from_int(@row_count), :half_up)
     }
   }
+}
+
+// Whether `mean` is the whole number nearest to `total` / `count`, with halves away from zero.
+spec fn is_nearest(mean: Int, total: Int, count: Int) -> Bool {
+  error = 2 * (mean * count - total)
+  if total >= 0 { -count < error <= count } else { -count <= error < count }
 }
