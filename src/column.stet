@@ -27,8 +27,9 @@ pub data Grouping {
 // What one track shows. `cell` is its value in writing.
 pub data Row { source: Source, label: Text, cell: Text }
 
-// A row's number is the one that a spreadsheet shows beside it.
-pub type Source = row(number: Size) | period(totals.Tally)
+// A row's number is the one that a spreadsheet shows beside it. A tally is behind a pointer, so
+// that each of a million plain rows needn't have room for one.
+pub type Source = row(number: Size) | period(Frozen<totals.Tally>)
 
 pub fn Source.row_count(self) -> Size {
   if self is :period(tally) { tally.row_count } else { 1 }
@@ -153,7 +154,7 @@ fn by_period(
   values = tallies.map(tally => tally.value(grouping.summary))
   (places, mark) = (series.places + grouping.summary.extra_places, series.mark)
   rows = List.filled_by(tallies.size, at => Row {
-    source: :period(tallies[at]),
+    source: :period(Frozen.of(tallies[at])),
     label: grouping.unit.label(tallies[at].period),
     cell: values[at].map(units => numbers.format(units, places, mark)) else "",
   })
