@@ -36,6 +36,35 @@ The first line that fits wins, and a dent ends a trend or a repeat. A gold knot 
 tip. Past about a month of rows, the tracks wrap onto further ridges. A row takes about 1 KB of SVG
 and a mishap 4 KB, and 100,000 rows take a few seconds.
 
+## By day, week, month, quarter or year
+For an export with a row for each order, `--by` stitches one total for each period:
+
+    $ tmp/main examples/orders.csv --column amount --by month --letters
+    JJJ_JJ_O
+    _ 2026-04 (3 rows): Fell flat on its face: row 11 has no number.
+    _ 2026-07 (no rows): Fell flat on its face: nothing is dated then.
+    O 2026-08 (1 row): Startled by 40: anything under 278.15625 is an outlier here.
+
+The rows may come in any order. Every period from the earliest date's to the latest's has a track, and
+the table above applies with periods in place of rows. A period leaves a dent if it has no rows, or if
+one of them has no number. Weeks are ISO weeks, which start on Monday, so 1 January 2027 is in
+`2026-W53`.
+
+Totals are exact. For readings such as temperatures, `--average` gives the mean instead, to two more
+decimal places than any number in the column needs, with halves rounded away from zero.
+
+The dates are the labels, so `--label` chooses their column.
+
+| Date | How it's read |
+|-|-|
+| `2026-03-09`, `2026/3/9` or `2026.03.09` | Year, month, day. The year is from 1000 to 9999. |
+| `2026-03-09T23:59-05:00` or `2026-03-09 9:30 AM` | The same. Whatever follows a space or a `T` is ignored. |
+| `3/9/2026` | As `--dates dmy` or `--dates mdy` says. Without that, the file is refused. |
+| `2026-03` | As that month. By day or week, the file is refused. |
+
+Any other label, such as an empty one or `Total`, refuses the file, and so do more than 10,000 periods.
+The tool then says which row to look at, writes nothing and exits with 1.
+
 ## Limits
 These files are stitched with no warning, though perhaps not as you meant:
 
@@ -48,7 +77,12 @@ These files are stitched with no warning, though perhaps not as you meant:
 | A column in which every cell fits both decimal marks, such as `1.200` and `950` | It has the usual mark, so with commas or tabs between the cells, 1.200 is 1.2. | `--decimal comma` or `--decimal point` |
 
 With no header, a first value that's an unknown word, such as `#SPILL!`, is taken for the column's
-name. Give `--header no` to have it leave a dent.
+name. Give `--header no` to have it leave a dent. With `--by`, a date beside it is enough.
+
+`--by` has two limits of its own:
+- A two-digit year, as in `3/9/26`, is refused. Export the dates with all four digits.
+- A first or last period that the export cuts short may trip the snake, as August does above, since
+  its total is of fewer days. Export whole periods, or remove those rows.
 
 ## What's proved
 These hold for any numbers, once they've been read:
@@ -66,6 +100,14 @@ These hold for any numbers, once they've been read:
 - The dune's plan keeps the stems apart, and gives the snake a bed that's clear of every track. All
   of them lie inside the layout. That the snake and its bandages fit that bed is only tested.
 
+With `--by`, those hold with periods in place of rows. So do these, once the dates have been read:
+- Every row counts exactly once, in the period that holds its date. The periods are the calendar's,
+  and run in order from the earliest date's to the latest's, with none skipped.
+- A period has no value just if it has no rows, or one with no number. Otherwise its value is the exact
+  total of its rows, or their mean to the nearest hundredth of the unit that they're counted in, with
+  halves away from zero. That the unit is the finest place that the column needs is only tested.
+- Adding up refuses the rows just if they span more than 10,000 periods.
+
 The proofs stop at those letters, lengths and spaces, and none is about the SVG that's drawn from
 them. They assume that `big` and the standard library keep their own claims.
 
@@ -80,6 +122,8 @@ in between.
 
 ## What's only tested
 - Reading the options, the CSV and its numbers, the guesses, and the exit codes.
+- Reading the dates, pairing each with its row's number, how a period's label and value are written,
+  and which rows a refusal names. test/periods.py compares whole answers with a model's.
 - That those checks recognize the input under another name or as standard input, and tell the tool's
   own output from any other file.
 - The wording of the notes, and that the border shows all of each one, clear of the others.

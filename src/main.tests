@@ -452,3 +452,14 @@ test "--average needs --by" with scenarios {
       and alone.stderr.contains("--average needs --by")
   })
 }
+
+const readme: Str = embed "../README.md"
+const orders: Str = embed "../examples/orders.csv"
+
+test "README.md's export is stitched as it says" with scenarios {
+  with_tool(() => {
+    printed = run_command("--column amount --by month --letters", input: orders).stdout
+    expect printed.starts_with("JJJ_JJ_O\n")
+    expect readme.contains(printed.lines().map(line => "    {line}\n").join(""))
+  })
+}
