@@ -1,9 +1,10 @@
 # Notes
 
 ## Open questions about the spec
-- **Which other spellings of `2026-03` are dates?** The ticket gives only that one. For now a month is
-  written as any date is, so `2026/3` and `2026.03` count too. But `2026.1` is refused, since it's
-  also what a spreadsheet makes of `2026.10`.
+- **With `--zeros`, is a period 0 if it has rows, but none of them has a number?** The ticket's "no
+  numbers to add up" could cover a day whose only order is blank or `pending`. But a 0 there would
+  leave that row out, against rule 11, and typing in a row of 0 wouldn't mend that dent either. So for
+  now only a period with no rows is 0, and any row with no number still leaves a dent.
 
 ## Rules that must always hold
 1. Without `--by`, every row leaves exactly one mark, in the file's order, and a missing value leaves
@@ -24,6 +25,7 @@
 11. With `--by`, every row counts exactly once, in the period that holds its date, and no stem stands
     for a period with a row left out.
 12. The order of a date's day and month is never guessed.
+13. With `--zeros`, a period with no rows gets the same letter and stem as if it had one row of 0.
 
 ## Other rules
 - Where the quartiles are equal, any other value is an O, even one 7.01 among 7s.
@@ -65,12 +67,17 @@
 - `--out` refuses a file that it may not read, or whose first line is blank. A file's lines end at LF
   alone, so letters that were saved again with CR LF are refused too.
 - `-o /dev/stdout` and `-o /dev/stderr` write to the stream, even if the shell sends that to a file.
-- `--dates` and `--average` are wrong options without `--by`.
+- `--dates`, `--average` and `--zeros` are wrong options without `--by`. So is `--zeros` with
+  `--average`.
+- With `--zeros`, a period with no rows is written as `0`. Its heading still says "no rows", and it
+  adds none to the count of rows under the title.
 - With `--by`, the file is refused at its first row whose label can't be read as a date, whatever the
   reason. A file with no column of labels has no dates.
 - With `--by`, a first row whose label is a date isn't guessed to be a header, even if its value is a
   word. So it leaves a dent, and isn't left out of its period's total.
 - `3/3/2026` needs `--dates` too, though both orders agree. `3/2026` isn't a date.
+- `2026/3` and `2026.03` are months, as `2026-03` is. `2026.1` is refused, since it's also what a
+  spreadsheet makes of `2026.10`.
 - A time and zone never move a date to another day.
 - Of several rows with the earliest or the latest date, a refusal names the first. There `2026-03`
   counts as 1 March.
