@@ -31,9 +31,12 @@ data Options {
   unit: periods.Unit?,            // stitch one total for each period, by the dates in the labels
   dates: dates.Order?,            // with --by, how to read a date whose year is last
   average: Bool,                  // with --by, stitch each period's mean instead of its total
+  zeros: Bool,                    // with --by, stitch a period with no rows as 0 instead of a dent
 }
-  where unit is not none or dates is none, "--dates needs --by",
-    unit is not none or not average, "--average needs --by"
+  where not (zeros and average), "--zeros goes with --by, but not with --average",
+    unit is not none or dates is none, "--dates needs --by",
+    unit is not none or not average, "--average needs --by",
+    unit is not none or not zeros, "--zeros needs --by"
 
 Options is cli.Cli {
   file as "FILE",
@@ -57,7 +60,14 @@ table Separator | symbol: csv.Separator {
 }
 
 fn Options.choices(self) -> column.Choices {
-  summary: totals.Summary = if @average { :average } else { :total }
+  summary: totals.Summary = if @average {
+    :average
+  } else if @zeros {
+    :total_or_zero
+  } else {
+    :total
+  }
+
   column.Choices {
     values: @column,
     labels: @label,

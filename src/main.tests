@@ -453,6 +453,111 @@ test "--average needs --by" with scenarios {
   })
 }
 
+fn expect_letters(options: Str, input: Str, lines: List<Text>) {
+  with_tool(() => {
+    expect run_command("{options} --letters", input: input)
+      == CommandResult { stdout: lines.join("\n") + "\n" }
+  })
+}
+
+test "with --zeros, a quiet day leaves no dent" with scenarios {
+  input = "date,amount\n2026-03-06,30\n2026-03-02,40\n2026-03-04,25\n2026-03-04,10\n"
+  expect_letters("--by day --zeros", input, ["JJJJJ"])
+}
+
+test "quiet weeks repeat" with scenarios {
+  input = "date,amount\n2026-12-15,60\n2027-01-11,45\n2027-01-24,80\n"
+  expect_letters("--by week --zeros", input, [
+    "JZZZJJ",
+    "Z 2026-W52 (no rows): Dozed off: it's 0 for 3 weeks running, 2026-W52 to 2027-W01.",
+    "Z 2026-W53 (no rows): Dozed off: it's 0 for 3 weeks running, 2026-W52 to 2027-W01.",
+    "Z 2027-W01 (no rows): Dozed off: it's 0 for 3 weeks running, 2026-W52 to 2027-W01.",
+  ])
+}
+
+test "a quiet month may be an outlier" with scenarios {
+  input = "date,amount\n2026-01-10,100\n2026-02-10,110\n2026-03-10,105\n2026-05-10,120\n"
+  expect_letters("--by month --zeros", input, [
+    "JJJOJ",
+    "O 2026-04 (no rows): Startled by 0: anything under 85 is an outlier here.",
+  ])
+}
+
+test "a quiet quarter may start a trend, or reverse one" with scenarios {
+  input = """
+    Datum;Betrag
+    01.02.2025;0,50
+    01.08.2025;1,50
+    01.11.2025;2,50
+    01.02.2026;3,50
+    01.08.2026;-1
+
+    """
+
+  expect_letters("--by quarter --zeros --dates dmy", input, [
+    "JJJJJWJ",
+    "W 2026-Q2 (no rows): Skidded down to 0, after climbing from 0 (2025-Q2) to 3,5.",
+  ])
+}
+
+test "a quiet day equals one whose rows come to zero" with scenarios {
+  (one, other) = each(("19.99", "-19.99"), ("-19.99", "19.99"), ("-0.00", "$ -"))
+  input = "date,amount\n2026-03-02,40\n2026-03-04,{one}\n2026-03-04,{other}\n2026-03-06,30\n"
+  expect_letters("--by day --zeros", input, [
+    "JZZZJ",
+    "Z 2026-03-03 (no rows): Dozed off: it's 0 for 3 days running, 2026-03-03 to 2026-03-05.",
+    "Z 2026-03-04 (2 rows): Dozed off: it's 0 for 3 days running, 2026-03-03 to 2026-03-05.",
+    "Z 2026-03-05 (no rows): Dozed off: it's 0 for 3 days running, 2026-03-03 to 2026-03-05.",
+  ])
+}
+
+test "a day isn't quiet if it has a row with no number, even as its only one" with scenarios {
+  cell = each("", "NA", "pending")
+  input = "date,amount\n2026-03-02,40\n2026-03-04,{cell}\n2026-03-05,9\n2026-03-05,{cell}\n"
+  expect_letters("--by day --zeros", input, [
+    "JJ__",
+    "_ 2026-03-04 (1 row): Fell flat on its face: row 3 has no number.",
+    "_ 2026-03-05 (2 rows): Fell flat on its face: row 5 has no number.",
+  ])
+}
+
+test "the picture shows a quiet day as 0, and counts it as a total but not as a row"
+    with scenarios {
+  with_tool(() => {
+    svg = run_command("--by day --zeros", input: "2026-03-02,40.25\n2026-03-04,30\n").stdout
+    expect svg.contains("<title>2026-03-03: 0</title>") and svg.contains(">0</text>")
+    expect svg.contains(">3 daily totals from 2 rows, 0 mishaps<")
+  })
+}
+
+test "--zeros refuses the same files" with scenarios {
+  rows = each(
+    "",
+    "2026-01-01,5\nTotal,5\n",
+    "3/9/2026,5\n",
+    "2026-01-01,5\n2062-01-01,6\n",
+    "2026-01-01,\n2026-01-09,\n",
+  )
+  with_tool(() => {
+    outcome = run_command("--by day --zeros", input: "date,amount\n{rows}")
+    expect outcome.exit_code == 1
+    expect outcome == run_command("--by day", input: "date,amount\n{rows}")
+  })
+}
+
+test "--zeros needs --by, and doesn't go with --average" with scenarios {
+  (options, message) = each(
+    ("--zeros", "--zeros needs --by"),
+    ("--by day --zeros --average", "--zeros goes with --by, but not with --average"),
+    ("--zeros --average", "--zeros goes with --by, but not with --average"),
+  )
+
+  with_tool(() => {
+    expect run_command("{options} --letters", input: "date,amount\n2026-03-02,40\n")
+      == refusal(2, "{message} (see --help)")
+  })
+}
+
 const readme: Str = embed "../README.md"
 const orders: Str = embed "../examples/orders.csv"
 

@@ -107,7 +107,7 @@ pub fn Story.subtitle(self) -> Text {
   some(grouping) =
     @column.grouping else return "{tracks.with_noun("row")}, {mishaps.with_noun("mishap")}"
 
-  stitched = counted(tracks, "{grouping.unit.adjective} {grouping.summary.name}")
+  stitched = counted(tracks, "{grouping.unit.adjective} {grouping.summary.noun}")
   row_count = @column.rows.sum(row => row.source.row_count())
   "{stitched} from {counted(row_count, "row")}, {counted(mishaps, "mishap")}"
 }

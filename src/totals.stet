@@ -15,10 +15,11 @@ pub data Tally { period: Int, row_count: Size, total: Integer, blank_row: Size? 
 
 pub data TooManyPeriods { earliest_row: Size, latest_row: Size }
 
-// What a period's value is. It has this many more decimal places than its rows' numbers need.
-pub table Summary | extra_places: Size {
-  total           | 0
-  average         | 2
+// What a period's value is. It has `extra_places` more decimal places than its rows' numbers need.
+pub table Summary | noun: Str | extra_places: Size {
+  total           | "total"   | 0
+  total_or_zero   | "total"   | 0
+  average         | "average" | 2
 }
 
 // Whether the tally is of all the entries that are dated in its period, and of no others.
@@ -101,19 +102,22 @@ fn Tally.add(edit self, entry: Entry) {
   }
 }
 
-// A period has no value if it has no rows, or if its total would leave one out.
+// A period has no value if its total would leave a row out. With no rows, it only has one as a
+// `total_or_zero`.
 pub fn Tally.value(self, summary: Summary) -> Integer? {
-  claim (result is none) == (@row_count == 0 or @blank_row is not none)
+  claim (result is none)
+    == (@blank_row is not none or (@row_count == 0 and summary != :total_or_zero))
   claim if result is some(value) {
     match summary {
-      :total => value == @total
+      :total | :total_or_zero => value == @total
       :average => is_nearest(value.value(), 100 * @total.value(), @row_count)
     }
   }
 
-  if @row_count == 0 or @blank_row is not none { return none }
+  if @blank_row is not none { return none }
+  if @row_count == 0 and summary != :total_or_zero { return none }
   match summary {
-    :total => @total
+    :total | :total_or_zero => @total
     :average => {
       scaled = @total.mul_int(10.pow(summary.extra_places))
       scaled.div_rounded(Integer.from_int(@row_count), :half_up)
