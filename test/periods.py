@@ -55,7 +55,9 @@ def periods_of(rows, unit):
     return periods
 
 
-def value_of(values, mean_places):
+def value_of(values, mean_places, zeros):
+    if zeros and not values:
+        return 0
     if not values or None in values:
         return None
     return rounded(sum(values) / len(values), mean_places) if mean_places else sum(values)
@@ -80,16 +82,16 @@ def stems_of(svg):
     ]
 
 
-def check(rows, unit, average=False, order="dmy"):
+def check(rows, unit, average=False, order="dmy", zeros=False):
     forms = ["{0:%Y-%m-%d}T23:59Z", "{0.year}/{0.month}/{0.day}"]
     forms.append({"dmy": "{0:%d.%m.%Y}", "mdy": "{0.month}/{0.day}/{0.year} 9:30 AM"}[order])
     export = "k,v\n" + "".join(f"{rng.choice(forms).format(day)},{written(value)}\n" for day, value in rows)
-    options = ["--by", unit, "--dates", order] + ["--average"] * average
+    options = ["--by", unit, "--dates", order] + ["--average"] * average + ["--zeros"] * zeros
 
     periods = periods_of(rows, unit)
     places = max((places_needed(row.value) for row in rows if row.value is not None), default=0)
     totals = "k,v\n" + "".join(
-        f"{label},{written(value_of(list(values.values()), places + 2 if average else None))}\n"
+        f"{label},{written(value_of(list(values.values()), places + 2 if average else None, zeros))}\n"
         for label, values in periods.items()
     )
 
@@ -97,6 +99,17 @@ def check(rows, unit, average=False, order="dmy"):
     expected = [letters] + [reworded(note, periods, unit) for note in notes]
     assert run(export, "--letters", *options).splitlines() == expected, (options, export[:999])
     assert stems_of(run(export, *options)) == stems_of(run(totals)), (options, export[:999])
+
+
+def check_as_if_typed(rows):
+    """With --zeros, each day is stitched as it would be if every quiet one had a row of 0."""
+    export = "k,v\n" + "".join(f"{day},{written(value)}\n" for day, value in rows)
+    typed = export + "".join(f"{day},0\n" for day, values in periods_of(rows, "day").items() if not values)
+
+    def stitched(csv, *options):
+        return run(csv, "--letters", *options).splitlines()[0], stems_of(run(csv, *options))
+
+    assert stitched(export, "--by", "day", "--zeros") == stitched(typed, "--by", "day"), export
 
 
 def export_of(count, first, days, blank_share=0.03):
@@ -116,6 +129,11 @@ for unit, days in [("day", 15), ("week", 100), ("month", 400), ("quarter", 1200)
     for first in starts * 5:
         rows = export_of(rng.choice([1, 10, 40, 100]), first, days)
         check(rows, unit, average=rng.random() < 0.5, order=rng.choice(["dmy", "mdy"]))
+        check(rows, unit, zeros=True)
+
+for count in [1, 2, 10, 120] * 5:
+    check_as_if_typed(export_of(count, date(2026, 12, 1), 90, blank_share=0.1))
 
 # As many periods as there may be.
 check(export_of(100_000, date(2000, 1, 1), 10_000, blank_share=0.001), "day", average=True)
+check(export_of(10_000, date(2000, 1, 1), 10_000), "day", zeros=True)
