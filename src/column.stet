@@ -150,6 +150,19 @@ fn by_period(
     }
   }
 
+  // A period in which nothing is dated is 0 if that was asked for, and otherwise has no value.
+  claim if succeeds and result.rows[0].source is :period(first) {
+    every at, value in result.series.values {
+      if not entries.any(entry => grouping.unit.period_of(entry.date) == first.period + at) {
+        if grouping.summary is :total_or_zero {
+          value is some(total) and total.value() == 0
+        } else {
+          value is none
+        }
+      }
+    }
+  }
+
   tallies = totals.tally(entries, grouping.unit) catch e { fail Problem.too_many_periods(e) }
   values = tallies.map(tally => tally.value(grouping.summary))
   (places, mark) = (series.places + grouping.summary.extra_places, series.mark)
