@@ -53,6 +53,18 @@ one of them has no number. Weeks are ISO weeks, which start on Monday, so 1 Janu
 Totals are exact. For readings such as temperatures, `--average` gives the mean instead, to two more
 decimal places than any number in the column needs, with halves rounded away from zero.
 
+If a period with no rows means that you took nothing, `--zeros` gives it a total of 0 in place of its
+dent:
+
+    $ tmp/main examples/orders.csv --column amount --by month --zeros --letters
+    JJJ_JJJJ
+    _ 2026-04 (3 rows): Fell flat on its face: row 11 has no number.
+
+That 0 is a total like any other, as if you had typed in a row for it. It counts in trends, repeats
+and the quartiles, so with July at 0, August is no longer an outlier. A row with no number still
+leaves a dent, even if it's the only one in its period, since its amount isn't known. `--zeros` needs
+`--by`, and doesn't go with `--average`, since a day with no reading wasn't 0 degrees.
+
 The dates are the labels, so `--label` chooses their column.
 
 | Date | How it's read |
@@ -103,9 +115,11 @@ These hold for any numbers, once they've been read:
 With `--by`, those hold with periods in place of rows. So do these, once the dates have been read:
 - Every row counts exactly once, in the period that holds its date. The periods are the calendar's,
   and run in order from the earliest date's to the latest's, with none skipped.
-- A period has no value just if it has no rows, or one with no number. Otherwise its value is the exact
-  total of its rows, or their mean to the nearest hundredth of the unit that they're counted in, with
-  halves away from zero. That the unit is the finest place that the column needs is only tested.
+- A period with no rows has a value of 0 with `--zeros`, and no value without it.
+- Any other period has no value just if one of its rows has no number, with or without `--zeros`.
+  Otherwise its value is the exact total of its rows, or their mean to the nearest hundredth of the
+  unit that they're counted in, with halves away from zero. That the unit is the finest place that
+  the column needs is only tested.
 - Adding up refuses the rows just if they span more than 10,000 periods.
 
 The proofs stop at those letters, lengths and spaces, and none is about the SVG that's drawn from
@@ -124,6 +138,7 @@ in between.
 - Reading the options, the CSV and its numbers, the guesses, and the exit codes.
 - Reading the dates, pairing each with its row's number, how a period's label and value are written,
   and which rows a refusal names. test/periods.py compares whole answers with a model's.
+- That `--zeros` gives a whole file the same letters and stems as rows of 0 typed into it would.
 - That those checks recognize the input under another name or as standard input, and tell the tool's
   own output from any other file.
 - The wording of the notes, and that the border shows all of each one, clear of the others.

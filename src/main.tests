@@ -562,9 +562,10 @@ const readme: Str = embed "../README.md"
 const orders: Str = embed "../examples/orders.csv"
 
 test "README.md's export is stitched as it says" with scenarios {
+  (option, letters) = each(("", "JJJ_JJ_O"), ("--zeros", "JJJ_JJJJ"))
   with_tool(() => {
-    printed = run_command("--column amount --by month --letters", input: orders).stdout
-    expect printed.starts_with("JJJ_JJ_O\n")
+    printed = run_command("--column amount --by month --letters {option}", input: orders).stdout
+    expect printed.starts_with("{letters}\n")
     expect readme.contains(printed.lines().map(line => "    {line}\n").join(""))
   })
 }
