@@ -97,50 +97,57 @@ name. Give `--header no` to have it leave a dent. With `--by`, a date beside it 
   its total is of fewer days. Export whole periods, or remove those rows.
 
 ## What's proved
-These hold for any numbers, once they've been read:
-- Each row gets exactly the letter that the table above gives it. So every accident has a cause, a
-  row with a cause is never a J, and O comes before W, and W before Z. src/causes.stet spells the
-  table out. Choosing the letters never panics.
-- An O carries the fence of the column's own quartiles, a Z the whole of its run, and a W the whole
-  of its trend. Putting those into words is only tested.
-- A value that most of the numbers equal is never an O, and a column that never falls, or never
-  rises, has no W.
-- The list of mishaps has each row that isn't a J, once, in order and under its own label. Given that
-  list, the snake makes one bandage for each, of the same letter.
-- Every stem's length is its value on one scale, to a hundredth of a pixel, and keeps its sign. The
-  scale is no coarser than it takes to fit the values and zero into 280 pixels.
-- The dune's plan keeps the stems apart, and gives the snake a bed that's clear of every track. All
-  of them lie inside the layout. That the snake and its bandages fit that bed is only tested.
+The proofs are about the numbers and dates that the tool has read. Finding those in your file is only
+tested, so a wrong guess at the separator, header or column can stitch the wrong numbers with no
+warning. Drawing the SVG and wording the notes are only tested too.
 
-With `--by`, those hold with periods in place of rows. So do these, once the dates have been read:
+For any column of numbers:
+- Each row gets exactly the letter that the table of marks gives it. So every accident has a cause, a
+  row with a cause is never a J, and O comes before W, and W before Z. src/causes.stet spells the
+  table out. Choosing the letters never crashes.
+- The facts behind a note are right: the limit that an O is beyond, and the first and last rows of a
+  Z's repeat or a W's trend.
+- A value that over half of the numbers equal is never an O. A column that never falls, or never
+  rises, has no W.
+- Each row that isn't a J is listed as a mishap once, in order and under its own label. Given that
+  list, the snake makes one bandage for each mishap, of the same letter.
+- Every stem's length is its value on one scale, to a hundredth of a pixel, and keeps its sign. The
+  stems are shrunk no more than it takes to fit the values and zero into 280 pixels.
+- No two stems meet, and the space set aside for the snake is clear of every track's. All of those
+  spaces are inside the dune. That the snake and its bandages fit their space is only tested.
+
+With `--by`, those hold with periods in place of rows, and so do these:
 - Every row counts exactly once, in the period that holds its date. The periods are the calendar's,
   and run in order from the earliest date's to the latest's, with none skipped.
-- A period with no rows has a value of 0 with `--zeros`, and no value without it.
-- Any other period has no value just if one of its rows has no number, with or without `--zeros`.
-  Otherwise its value is the exact total of its rows, or their mean to the nearest hundredth of the
-  unit that they're counted in, with halves away from zero. That the unit is the finest place that
-  the column needs is only tested.
-- Adding up refuses the rows just if they span more than 10,000 periods.
+- A period with no rows is 0 with `--zeros`, and leaves a dent without it.
+- A period in which some row has no number leaves a dent, with or without `--zeros`.
+- Any other period has the exact total of its rows. With `--average`, it has their mean, correctly
+  rounded, with halves away from zero. How many decimal places it's rounded to is only tested.
+- Adding up refuses rows that span more than 10,000 periods, and no others.
 
-The proofs stop at those letters, lengths and spaces, and none is about the SVG that's drawn from
-them. They assume that `big` and the standard library keep their own claims.
+Once the file has been split into cells, and unless it's refused:
+- With `--decimal`, every cell in the column is read by that mark.
+- Without it, a cell that's a number under both marks, such as `1,200`, is read by the usual one.
 
-Two things are proved of a column's cells, unless the file is refused. Given a decimal mark, each cell
-is read by it. Given none, a cell that fits both marks is read by the usual one. What a cell means
-under a mark, which mark is usual and which files are refused are only tested.
+What number a cell is under each mark, which mark is usual and which files are refused are only tested.
 
-It's also proved that the tool changes no file but its output, and saves that only after three checks:
-that it isn't the file that was named, that it doesn't hold the same bytes as the input, and that
-it's safe to replace. They're made before the save, so they miss what another program writes there
-in between.
+When it saves:
+- The tool changes no file but its output.
+- It saves only after three checks have passed: that the output isn't the input file, that it doesn't
+  hold the same bytes, and that anything already in it looks like the tool's own work.
+
+That those checks give the right answers is only tested. Anyone's picture passes if it begins with
+`<svg`, and they miss what another program writes between the checks and the save.
+
+All of the proofs assume that Stet's libraries, such as `big` for exact numbers, keep their own claims.
 
 ## What's only tested
 - Reading the options, the CSV and its numbers, the guesses, and the exit codes.
 - Reading the dates, pairing each with its row's number, how a period's label and value are written,
   and which rows a refusal names. test/periods.py compares whole answers with a model's.
 - That `--zeros` gives a whole file the same letters and stems as rows of 0 typed into it would.
-- That those checks recognize the input under another name or as standard input, and tell the tool's
-  own output from any other file.
+- That the checks before a save recognize the input under another name or as standard input, and
+  refuse a file that doesn't look like the tool's own output.
 - The wording of the notes, and that the border shows all of each one, clear of the others.
 - That the SVG has each stem, foot and bandage, that each track starts on its ridge, that no track's
   stitches reach another's, and that all of it is inside the frame. Text beyond ASCII is held to
