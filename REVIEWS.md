@@ -62,3 +62,64 @@ Each of these is as README.md or NOTES.md says, or is valid CSV. I saw each, and
 6. **Units are dropped, even if they differ.** `50¢` among `$2` and `€3` is a high outlier.
 7. **Two lone quotes swallow the rows between them.** With ditto marks, `a,1,"` and then `b,2,"` are
    one row, so b gets no track.
+
+## 2027-01-07, a second look, at e585055
+The code hasn't changed since the review above, so its two bugs and seven gaps still stand.
+
+### What I tried
+- 6,000 files built from a known answer, with every separator, line ending and way of quoting, and with
+  separators, quotes and line breaks in the labels. With the options given, all were read right. With
+  guesses, four were misread, all as in bug 1 above. About 800 were refused, such as those with a
+  space before each quote, or with no header and a second separator in every row.
+- Odd spaces and line breaks in numbers, mixed line endings, short rows, and other countries' amounts.
+- About 30 ways to name the output, such as `..` after a link, a slash at the end, a loop of links and
+  open descriptors, and 20 saves to one file at once. None replaced a file that it shouldn't have.
+- Files of 100,000 rows that were flat, sorted, blank, full of quotes, or ranged from 1e-999 to 9e998.
+  Each took under 6 seconds. Files that are both wide and long are bug 2.
+- One picture in a browser, with two ridges and labels that run from right to left. It was sound.
+
+### Bugs
+**1. Separate numbers are joined into one, across a line break or a run of spaces.** There's no warning,
+and it exits with 0. Here a spreadsheet's cell has two payments, one on each line:
+
+    printf 'date,amount\n2026-03-02,125\n2026-03-03,"120\n130"\n2026-03-04,122\n2026-03-05,128\n2026-03-06,121\n' | tmp/main --by day --letters
+
+- Right: `J_JJJ`, with "row 3 has no number", as it gives for a cell of 120 and 30. NOTES.md allows
+  groups of three digits, but nobody groups them with a line break.
+- Seen: `JOJJJ`, and "Startled by 120130". That amount isn't in the file, so the O has no real cause.
+  Without `--by`, it's "Startled by 120 130", and the stem is as long as 120130.
+
+The same happens to columns that are lined up with spaces, and to a header put on top of a file whose
+lines end in CR:
+
+    printf 'day  sales\n1    100\n2    110\n3    900\n4    105\n5    120\n' | tmp/main --letters
+    printf 'sales\n100\r110\r900\r105\r120\r' | tmp/main --letters
+
+- Right: `JJOJJ` for both, with an O at 900, or else a refusal, as `Jan 5` and `Feb 6` get.
+- Seen: `JJJJJ` for the first, with the values 1100, 2110, 3900, 4105 and 5120, so the outlier is lost.
+  The second is a single `J`, whose value is 100110900105120.
+
+**2. A file of 65 KB takes nearly two minutes, if its values are in column 1 and many empty columns
+follow.** A spreadsheet can export those when a row has been formatted out to its last column.
+
+    { printf sales; printf ',%.0s' $(seq 16383); echo; seq 10000; } > tmp/wide.csv
+    time tmp/main tmp/wide.csv --letters
+
+- Right: a few seconds at most. README.md says that 100,000 rows take that long, and with
+  `--column sales` this file takes 1 second.
+- Seen: 112 seconds, with nothing printed until the end. With the empty cells on every row, 2,000 rows
+  took 29 seconds. This is the lesser bug, since such a file is rare.
+
+### For the owner to decide
+I saw each of these, and each follows README.md or NOTES.md. They go on from the seven above.
+
+8. **Amounts such as `50 kr` and `R$ 50` aren't numbers, so another column is stitched.** Under
+   `month,sales,staff` that's the staff, and under `year,sales` it's the years. The letters were
+   `JJJJJ` with sales of 900 among 50s, and nothing in them says which column they're from.
+9. **A lone column of decimal commas is split even under a header, if that has a comma.** `Weight, kg`
+   over `70,5` and `99,4` is stitched as 5 and 4. README.md's Limits only warns of this with no header.
+10. **In a one-column file whose lines end in CR CR LF, every other track is a dent.** Python's `csv`
+    module writes those on Windows, unless it's told not to. Three 5s are `_J_J_J` and not `ZZZ`.
+11. **Some ways of writing a number leave a dent in just the rows that matter.** `₹95,000` is a number
+    but `₹1,20,000` isn't. Nor is `5-`, or a `-5` after an unseen U+200E, as in a Hebrew export. Each
+    gets a note, but the quartiles are then of the small or the positive values alone.
