@@ -1,10 +1,7 @@
 # Notes
 
 ## Open questions about the spec
-- **With `--zeros`, is a period 0 if it has rows, but none of them has a number?** The ticket's "no
-  numbers to add up" could cover a day whose only order is blank or `pending`. But a 0 there would
-  leave that row out, against rule 11, and typing in a row of 0 wouldn't mend that dent either. So for
-  now only a period with no rows is 0, and any row with no number still leaves a dent.
+None.
 
 ## Rules that must always hold
 1. Without `--by`, every row leaves exactly one mark, in the file's order, and a missing value leaves
