@@ -569,3 +569,34 @@ test "README.md's export is stitched as it says" with scenarios {
     expect readme.contains(printed.lines().map(line => "    {line}\n").join(""))
   })
 }
+
+test "a file with semicolons or tabs isn't split at its commas" with scenarios {
+  (separator, input) = each(
+    ("semicolon", "Time, s;Voltage, V\n0,5;1,25\n1,0;1,31\n1,5;9,28\n2,0;1,22\n2,5;1,27\n"),
+    ("tab", "Jan\t1,200\nFeb\t1,300\t\n\nMar\t9,250\nApr\t1,150\nMay\t1,280\n"),
+    (
+      "tab",
+      "Monday, March 2, 2026\t1,200\nTuesday, March 3, 2026\t1,300\nWednesday, March 4, 2026\t9,250\n"
+        + "Thursday, March 5, 2026\t1,150\nFriday, March 6, 2026\t1,280\n",
+    ),
+  )
+
+  expect_refused(
+    "",
+    input,
+    "every row has a {separator}; choose with --separator {separator} or --separator comma",
+  )
+  with_tool(() => {
+    expect run_command("--letters --separator {separator}", input: input).stdout
+      .starts_with("JJOJJ\n")
+  })
+}
+
+test "a semicolon in quotes separates nothing" with scenarios {
+  input = "\"red;big\",50\nred;small,60\nblue;big,900\nblue;small,55\nred;big,58\n"
+  with_tool(() => {
+    expect run_command("--letters", input: input) == CommandResult {
+      stdout: "JJOJJ\nO blue;big (row 3): Startled by 900: anything over 67.5 is an outlier here.\n",
+    }
+  })
+}
