@@ -265,8 +265,8 @@ test "only the stitched column can be ambiguous, and the row is the spreadsheet'
 }
 
 // All that's made of a file, but for how its cells are written.
-fn outcome(file: Str) -> Text {
-  column = read(file, Choices {}) catch problem { return problem.message() }
+fn outcome(file: Str, choices: Choices = Choices {}) -> Text {
+  column = read(file, choices) catch problem { return problem.message() }
   values = column.series.values.map(value => value.map(units => units.decimal()) else "_")
   "{column.title} {column.rows.map(row => (row.source, row.label))} {values}"
 }
@@ -352,4 +352,66 @@ test "by period, a dated first row isn't lost as a header" {
 
   expect summary("{word},{date}\n5,2026-01-05\n", Choices { grouping }) == "Column 1: 2026-01="
   expect summary("v,when\n5,2026-01-05\n", Choices { grouping }) == "v: 2026-01=5"
+}
+
+// A label as a file has it, with a ; for whichever other separator is being tried.
+table Label      | written: Str      | has_one_unquoted: Bool {
+  word           | "Jan"             | false
+  nothing        | `""`              | false
+  inches         | `5" nail`         | false
+  quoted         | `"red;big"`       | false
+  padded         | ` "red;big" `     | false
+  doubled_quotes | `"a "";"" b"`     | false
+  two_lines      | "\"red;\nbig;\""  | false
+  bare           | "red;big"         | true
+  leading        | ";red"            | true
+  between_inches | `5" nail;6" nail` | true
+}
+
+data Line { label: Label, has_commas: Bool, has_stray_separator: Bool, padding: Padding }
+type Lines = List<Line> where it.size > 0
+
+fn any_other_separator() -> (csv.Separator, Text) {
+  each((';', "semicolon"), ('\t', "tab"), ('|', "bar"))
+}
+
+fn asks_for(name: Str) -> Text {
+  "every row has a {name}; choose with --separator {name} or --separator comma"
+}
+
+test "a file with another separator is read by it, or is refused" (lines: Lines) {
+  (separator, name) = any_other_separator()
+  ending = each("\n", "\r\n", "\r")
+  var file = each("", "Time, s;Voltage, V") + ending
+  for line in lines {
+    weekday = if line.has_commas { "Monday, March 2, 2026;" } else { "" }
+    stray = if line.has_stray_separator { ";" } else { "" }
+    file.add("{weekday}{line.label.written};1,200{stray}{ending}{line.padding.written(ending)}")
+  }
+
+  file = file.replace(";", "{Char(separator)}")
+  expect outcome(file)
+    == if guess_separator(file) == ',' {
+      asks_for(name)
+    } else {
+      outcome(file, Choices { separator })
+    }
+}
+
+test "a file with commas is refused just if every row has another separator outside quotes" (
+  lines: Lines,
+) {
+  (separator, name) = any_other_separator()
+  (ending, is_in_header) = (each("\n", "\r\n", "\r"), each(true, false))
+  var file = if is_in_header { "k;l,v,w{ending}" } else { "\"k;l\",v,w{ending}" }
+  for line in lines {
+    file.add("{line.label.written},5,x{ending}{line.padding.written(ending)}")
+  }
+
+  file = file.replace(";", "{Char(separator)}")
+  by_commas = outcome(file, Choices { separator: ',' })
+  expect by_commas.starts_with("v ")
+
+  is_in_every_row = is_in_header and lines.all(line => line.label.has_one_unquoted)
+  expect outcome(file) == if is_in_every_row { asks_for(name) } else { by_commas }
 }
