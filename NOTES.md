@@ -23,11 +23,16 @@ None.
     for a period with a row left out.
 12. The order of a date's day and month is never guessed.
 13. With `--zeros`, a period with no rows gets the same letter and stem as if it had one row of 0.
+14. Without `--separator`, a file is never split at commas if every row has a semicolon outside quotes,
+    or every row has a tab, or every row has a bar.
 
 ## Other rules
 - Where the quartiles are equal, any other value is an O, even one 7.01 among 7s.
 - Each row that isn't a J is one mishap, with its own note and its own bandage, so ZZZ is three.
 - The foot of a hanging stem is its lower end, so a W never turns into an M.
+- In looking for a semicolon, tab or bar in every row, a quote opens a cell at the start of a row, or
+  after any of the four separators. Any other, as in `5" nail`, hides nothing. If several are in every
+  row, the refusal names the first in that order.
 - The default column is the first, after column 1, in which at least half of the filled cells are
   numbers, or else column 1. Words such as NA and null don't count as filled.
 - `#N/A`, `#DIV/0!`, `#VALUE!`, `#REF!`, `#NAME?`, `#NUM!` and `#NULL!`, in any case, count as NA does.

@@ -14,6 +14,10 @@ It guesses the separator, the header, the column, the labels and the decimal mar
 1 for data that it can't stitch, 2 for a wrong option or a file that it can't read or won't replace,
 and 3 if it can't write.
 
+Without `--separator`, a file that would be split at commas is refused if every row also has a
+semicolon outside quotes, as `0,5;1,25` does. So is one with a tab in every row, or a bar. The header
+counts as a row, and blank lines don't. Say which you mean, as with `--separator semicolon`.
+
 A column has one decimal mark, and a cell that's no number under it leaves a dent. The usual mark is a
 comma where semicolons separate the cells, and otherwise a point. The other mark is guessed if it
 makes numbers of more cells. But if some cell is then a different number under each, as 1,200 is, the

@@ -17,6 +17,13 @@ pub data Choices {
   grouping: Grouping? = none,
 }
 
+pub table Separator | symbol: csv.Separator {
+  comma             | ','
+  semicolon         | ';'
+  tab               | '\t'
+  bar               | '|'
+}
+
 // How to turn the file's rows into one for each period.
 pub data Grouping {
   unit: periods.Unit,
@@ -45,6 +52,7 @@ pub type Column {
 
 pub type Problem =
   | not_utf8
+  | rival_separator(Separator)
   | malformed(csv.ParseError)
   | no_rows
   | no_numbers
@@ -58,6 +66,8 @@ pub type Problem =
 pub fn Problem.message(self) -> Text {
   match self {
     :not_utf8 => "the file isn't UTF-8 text"
+    :rival_separator(rival) =>
+      "every row has a {rival.name}; choose with --separator {rival.name} or --separator comma"
     :malformed(error) => "{error}"
     :no_rows => "the file has no rows of data"
     :no_numbers => "no column is mostly numbers; choose one with --column"
@@ -87,7 +97,7 @@ fn Record.cell(self, at: Size) -> Str { @cells.get(at) else "" }
 
 pub fn read(file: [u8], choices: Choices) -> Column {
   text = (file.utf8() else fail Problem.not_utf8).trim_prefix("\u{feff}")
-  separator = choices.separator else guess_separator(text)
+  separator = choices.separator else find_separator(text)
   records = read_records(text, separator) catch csv.ParseError(e) { fail Problem.malformed(e) }
   first = records.first() else fail Problem.no_rows
 
@@ -207,6 +217,46 @@ fn visible(cell: Str) -> Text {
 }
 
 fn is_blank_line(line: Str) -> Bool { unicode.trim(line).is_empty() }
+
+// Commas turn up in numbers, dates and names, so they're in doubt if every row has another
+// separator too.
+fn find_separator(text: Str) -> csv.Separator {
+  guess = guess_separator(text)
+  rivals = Separator.all.filter(rival => rival is not :comma and text.has(rival.symbol))
+  if guess != ',' or rivals.is_empty() { return guess }
+
+  lines = csv.repair(mask_quoted(text), ',', csv.Leniency { allow_lone_cr: true }).lines()
+  rows = lines.filter(line => not is_blank_line(line))
+  for rival in rivals {
+    if not rows.is_empty() and rows.all(row => row.has(rival.symbol)) {
+      fail Problem.rival_separator(rival)
+    }
+  }
+
+  guess
+}
+
+// Puts an x in place of each quoted cell, and of each stray quote, such as the one in 5" nail.
+// The separator isn't known yet, so a cell may start after any of them.
+fn mask_quoted(text: Str) -> Text {
+  var masked = "", rest = text
+  while rest.cut('"') is (before, some(after)) {
+    masked.add(before)
+    last = unicode.split_suffix_where(masked, c => c == ' ').0.bytes.last() else '\n'
+    starts_cell = last is '\r' | '\n' or Separator.all.any(separator => separator.symbol == last)
+    rest = if starts_cell { after_closing_quote(after) else after } else { after }
+    masked.push('x')
+  }
+
+  masked + rest
+}
+
+// A doubled quote doesn't close a cell.
+fn after_closing_quote(quoted: Str) -> Str? {
+  var rest = try quoted.cut('"').1
+  while rest.strip_prefix("\"") is some(more) { rest = try more.cut('"').1 }
+  rest
+}
 
 // The library would take a line of spaces for a row that no separator splits.
 fn guess_separator(text: Str) -> csv.Separator {

@@ -92,7 +92,7 @@ test "a spreadsheet's export is read" {
 
 test "a file that can't be stitched is refused" {
   expect read([0xff], Choices {}) fails :not_utf8
-  expect summary(each("", "\n\n")) fails :no_rows
+  expect summary(each("", "\n\n", "\t\n")) fails :no_rows
   expect summary("k,v\n", Choices { values: "v" }) fails :no_rows
   expect summary("k,v\na,b\n") fails :no_numbers
   expect summary("k,v\na,\"1\n") fails :malformed(_)
@@ -414,4 +414,17 @@ test "a file with commas is refused just if every row has another separator outs
 
   is_in_every_row = is_in_header and lines.all(line => line.label.has_one_unquoted)
   expect outcome(file) == if is_in_every_row { asks_for(name) } else { by_commas }
+}
+
+test "a row ends where it would under its own separator" {
+  expect summary("Jan, 1;\"two\nlines\";1,5\nFeb, 2;;2,5;\n") fails :rival_separator(:semicolon)
+  expect summary("k;l,v,w\na;b,5,x\ry\n") fails :rival_separator(:semicolon)
+}
+
+test "a quote that's never closed hides no rows" {
+  expect summary("k;\"l,v,w\na,5,x\n") == "v: a=5"
+}
+
+test "different separators in different rows put the comma in no doubt" {
+  expect summary("k;l,v,w\na|b,5,x\nc\td,6,x\n") == "v: a|b=5 c d=6"
 }

@@ -26,7 +26,7 @@ data Options {
   column: Text?,                  // the column to stitch, by its name or its number from 1
   label: Text?,                   // the column that labels the rows
   header: Answer?,                // whether the first row names the columns
-  separator: Separator?,          // what separates the cells
+  separator: column.Separator?,   // what separates the cells
   decimal: numbers.DecimalMark?,  // the stitched column's decimal mark
   unit: periods.Unit?,            // stitch one total for each period, by the dates in the labels
   dates: dates.Order?,            // with --by, how to read a date whose year is last
@@ -51,13 +51,6 @@ Options is cli.Cli {
 }
 
 type Answer = yes | no
-
-table Separator | symbol: csv.Separator {
-  comma         | ','
-  semicolon     | ';'
-  tab           | '\t'
-  bar           | '|'
-}
 
 fn Options.choices(self) -> column.Choices {
   summary: totals.Summary = if @average {
