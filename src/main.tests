@@ -600,3 +600,13 @@ test "a semicolon in quotes separates nothing" with scenarios {
     }
   })
 }
+
+const months =
+  "shop,month,sales\nA,2026.01,50\nA,2026.02,60\nA,2026.03,900\nA,2026.04,55\nA,2026.05,58\n"
+
+test "the labels aren't totaled in place of the sales" with scenarios {
+  with_tool(() => {
+    expect run_command("--by month --label month --letters", input: months).stdout
+      == "JJOJJ\nO 2026-03 (1 row): Startled by 900: anything over 67.5 is an outlier here.\n"
+  })
+}
