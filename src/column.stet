@@ -103,8 +103,7 @@ pub fn read(file: [u8], choices: Choices) -> Column {
 
   has_header = choices.has_header else guess_header(records, choices)
   body = records[if has_header { 1 } else { 0 }..]
-  value_at = find_values(records, choices, has_header)
-  label_at = find_labels(records, choices, has_header, value_at)
+  (value_at, label_at) = find_columns(records, choices, has_header)
 
   rows = body.map(record => record.row(value_at, label_at))
   if rows.is_empty() { fail Problem.no_rows }
@@ -326,6 +325,23 @@ fn find_column(first: Record, wanted: Str, has_header: Bool) -> Size {
   (named, numbered) = (find_name(first, wanted), find_number(first, wanted))
   found = if has_header { named else numbered } else { numbered else named }
   found else fail Problem.no_such_column(wanted, first.cells)
+}
+
+// Returns where the values are, and where the labels are.
+fn find_columns(records: [Record], choices: Choices, has_header: Bool) -> (Size, Size?) {
+  // The column that's named for the labels is stitched only if it's named for the values too.
+  claim if succeeds and choices.labels is some(wanted) {
+    result.1 is some(label_at)
+      and label_at == find_column(records[0], wanted, has_header)
+      and (result.0 != label_at or choices.values is not none)
+  }
+
+  claim if succeeds and choices.values is some(wanted) {
+    result.0 == find_column(records[0], wanted, has_header)
+  }
+
+  value_at = find_values(records, choices, has_header)
+  (value_at, find_labels(records, choices, has_header, value_at))
 }
 
 fn find_values(records: [Record], choices: Choices, has_header: Bool) -> Size {

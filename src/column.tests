@@ -428,3 +428,24 @@ test "a quote that's never closed hides no rows" {
 test "different separators in different rows put the comma in no doubt" {
   expect summary("k;l,v,w\na|b,5,x\nc\td,6,x\n") == "v: a|b=5 c d=6"
 }
+
+test "the values are guessed from the columns that aren't the labels" (sheet: Sheet) {
+  (label_at, header) = (each(0..3), each("", "a,b,c\n"))
+  labels: Text = if header.is_empty() or each(true, false) {
+    "{label_at + 1}"
+  } else {
+    ["a", "b", "c"][label_at]
+  }
+
+  // A dash or an NA isn't filled, so one digit makes a column mostly numbers.
+  guessed = [1, 2, 0].first_where(at => at != label_at and sheet.any(row => row[at] is :digit(_)))
+  column = read(header + file_of(sheet), Choices { labels }) catch problem {
+    expect guessed is none and problem is :no_numbers
+    return
+  }
+
+  value_at = guessed else panic("no other column has a number")
+  expect column.title
+    == if header.is_empty() { "Column {value_at + 1}" } else { ["a", "b", "c"][value_at] }
+  expect_rows(column, sheet, value_at, label_at)
+}
