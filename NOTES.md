@@ -25,6 +25,7 @@ None.
 13. With `--zeros`, a period with no rows gets the same letter and stem as if it had one row of 0.
 14. Without `--separator`, a file is never split at commas if every row has a semicolon outside quotes,
     or every row has a tab, or every row has a bar.
+15. The column that `--label` names is stitched only if `--column` names it too.
 
 ## Other rules
 - Where the quartiles are equal, any other value is an O, even one 7.01 among 7s.
@@ -34,7 +35,8 @@ None.
   after any of the four separators. Any other, as in `5" nail`, hides nothing. If several are in every
   row, the refusal names the first in that order.
 - The default column is the first, after column 1, in which at least half of the filled cells are
-  numbers, or else column 1. Words such as NA and null don't count as filled.
+  numbers, or else column 1. The column that `--label` names is passed over. Words such as NA and null
+  don't count as filled.
 - `#N/A`, `#DIV/0!`, `#VALUE!`, `#REF!`, `#NAME?`, `#NUM!` and `#NULL!`, in any case, count as NA does.
   Any other error, such as `#SPILL!`, is an ordinary word.
 - Labels come from column 1, or from the first column of words if the values are in column 1. A row

@@ -18,6 +18,9 @@ Without `--separator`, a file that would be split at commas is refused if every 
 semicolon outside quotes, as `0,5;1,25` does. So is one with a tab in every row, or a bar. The header
 counts as a row, and blank lines don't. Say which you mean, as with `--separator semicolon`.
 
+The column that `--label` names is never guessed to be the values, though `--column` may name it. If no
+other column is mostly numbers, the file is refused.
+
 A column has one decimal mark, and a cell that's no number under it leaves a dent. The usual mark is a
 comma where semicolons separate the cells, and otherwise a point. The other mark is guessed if it
 makes numbers of more cells. But if some cell is then a different number under each, as 1,200 is, the
@@ -130,6 +133,8 @@ With `--by`, those hold with periods in place of rows, and so do these:
 - Adding up refuses rows that span more than 10,000 periods, and no others.
 
 Once the file has been split into cells, and unless it's refused:
+- The column that's picked for the values is the one that `--label` names only if `--column` names it
+  too. Which column a name or a number stands for, and copying out its cells, are only tested.
 - With `--decimal`, every cell in the column is read by that mark.
 - Without it, a cell that's a number under both marks, such as `1,200`, is read by the usual one.
 

@@ -321,10 +321,17 @@ fn find_number(first: Record, wanted: Str) -> Size? {
 }
 
 // A 3 in the first row is only a name if that row is a header.
-fn find_column(first: Record, wanted: Str, has_header: Bool) -> Size {
+fn look_up(first: Record, wanted: Str, has_header: Bool) -> Size? {
   (named, numbered) = (find_name(first, wanted), find_number(first, wanted))
-  found = if has_header { named else numbered } else { numbered else named }
-  found else fail Problem.no_such_column(wanted, first.cells)
+  if has_header { named else numbered } else { numbered else named }
+}
+
+fn find_column(first: Record, wanted: Str, has_header: Bool) -> Size {
+  look_up(first, wanted, has_header) else fail Problem.no_such_column(wanted, first.cells)
+}
+
+fn chosen_labels(first: Record, choices: Choices, has_header: Bool) -> Size? {
+  look_up(first, try choices.labels, has_header)
 }
 
 // Returns where the values are, and where the labels are.
@@ -340,12 +347,13 @@ fn find_columns(records: [Record], choices: Choices, has_header: Bool) -> (Size,
     result.0 == find_column(records[0], wanted, has_header)
   }
 
-  value_at = find_values(records, choices, has_header)
+  ruled_out = chosen_labels(records[0], choices, has_header)
+  value_at = find_values(records, choices, has_header, ruled_out)
   (value_at, find_labels(records, choices, has_header, value_at))
 }
 
-fn find_values(records: [Record], choices: Choices, has_header: Bool) -> Size {
-  wanted = choices.values else return guess_values(records)
+fn find_values(records: [Record], choices: Choices, has_header: Bool, ruled_out: Size?) -> Size {
+  wanted = choices.values else return guess_values(records, ruled_out)
   find_column(records[0], wanted, has_header)
 }
 
@@ -361,7 +369,12 @@ fn guess_header(records: [Record], choices: Choices) -> Bool {
     if choice is some(wanted) and find_number(first, wanted) is none { return true }
   }
 
-  value_at = find_values(records, choices, has_header: false)
+  // A 2 may be one column's number and another's name, and then neither can be ruled out yet.
+  numbered = chosen_labels(first, choices, has_header: false)
+  is_settled = numbered == chosen_labels(first, choices, has_header: true)
+  ruled_out = if is_settled { numbered } else { none }
+
+  value_at = find_values(records, choices, has_header: false, ruled_out: ruled_out)
   top = first.cell(value_at)
   if top.is_empty() or numbers.is_number(top) { return false }
 
@@ -384,12 +397,12 @@ fn guess_header(records: [Record], choices: Choices) -> Bool {
 fn is_word(cell: Str) -> Bool { not numbers.is_blank(cell) and not numbers.is_number(cell) }
 
 // The first column is the last resort, since numbers there are usually years or ids.
-fn guess_values(records: [Record]) -> Size {
+fn guess_values(records: [Record], ruled_out: Size?) -> Size {
   for at in 1..records[0].cells.size {
-    if is_mostly_numbers(records, at) { return at }
+    if ruled_out != at and is_mostly_numbers(records, at) { return at }
   }
 
-  if is_mostly_numbers(records, 0) { 0 } else { fail Problem.no_numbers }
+  if ruled_out != 0 and is_mostly_numbers(records, 0) { 0 } else { fail Problem.no_numbers }
 }
 
 // `body` is the records without their header.

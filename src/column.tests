@@ -449,3 +449,19 @@ test "the values are guessed from the columns that aren't the labels" (sheet: Sh
     == if header.is_empty() { "Column {value_at + 1}" } else { ["a", "b", "c"][value_at] }
   expect_rows(column, sheet, value_at, label_at)
 }
+
+test "the labels are stitched only if they're named for the values too" {
+  (file, labels) = ("shop,year\nA,2026\n", each("year", "2"))
+  expect summary(file, Choices { labels }) fails :no_numbers
+  expect summary(file, Choices { labels, values: "year" }) == "year: 2026=2026"
+}
+
+test "the header is guessed from the stitched column, and not from the labels" {
+  expect summary("shop,2025,sales\nA,5,6\n", Choices { labels: "2" }) == "sales: 5=6"
+  expect summary("A,Jan,4\nB,5,6\n", Choices { labels: "2" }) == "Column 3: Jan=4 5=6"
+}
+
+test "the header settles whether the labels were given by name or by number" {
+  expect summary("k,v,2\na,5,6\n", Choices { labels: "2" }) == "v: 6=5"
+  expect summary("Jan,1\nFeb,2\n", Choices { labels: "1" }) == "Column 2: Jan=1 Feb=2"
+}
