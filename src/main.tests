@@ -15,6 +15,10 @@ fn refusal(exit_code: Int, message: Str) -> CommandResult {
   CommandResult { exit_code, stderr: "sidewinder: {message}\n" }
 }
 
+fn guessed(title: Str) -> Text {
+  "sidewinder: stitched '{title}'; choose another with --column\n"
+}
+
 fn not_replaced(name: Str) -> CommandResult {
   refusal(2, "'{name}' doesn't look like this tool's output; remove it or choose another name")
 }
@@ -608,5 +612,22 @@ test "the labels aren't totaled in place of the sales" with scenarios {
   with_tool(() => {
     expect run_command("--by month --label month --letters", input: months).stdout
       == "JJOJJ\nO 2026-03 (1 row): Startled by 900: anything over 67.5 is an outlier here.\n"
+  })
+}
+
+test "the letters don't let invoice numbers pass for amounts" with scenarios {
+  input = """
+    date,invoice,amount
+    2026-01-05,1001,50
+    2026-02-05,1002,60
+    2026-03-05,1003,900
+    2026-04-05,1004,55
+    2026-05-05,1005,58
+
+    """
+
+  with_tool(() => {
+    expect run_command("--by month --letters", input: input)
+      == CommandResult { stdout: "JJJJJ\n", stderr: guessed("invoice") }
   })
 }
