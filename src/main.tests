@@ -631,3 +631,31 @@ test "the letters don't let invoice numbers pass for amounts" with scenarios {
       == CommandResult { stdout: "JJJJJ\n", stderr: guessed("invoice") }
   })
 }
+
+test "a guess among several columns is named just when the letters don't have a title"
+    with scenarios {
+  (input, title, has_several) = each(
+    ("k,v\n2026-01,5\n", "v", true),
+    ("2026-01,5\n", "Column 2", true),
+    ("k,\" net\n\u{1b}é \"\n2026-01,5\n", "net \u{fffd}é", true),
+    ("v\n5\n", "v", false),
+  )
+
+  (by, column) = if has_several { (each("", "--by year"), "2") } else { ("", "1") }
+  (is_letters, is_chosen) = (each(true, false), each(true, false))
+  options = [
+    by,
+    each("", "-o out"),
+    if is_letters { "--letters" } else { "" },
+    if is_chosen { "--column {column}" } else { "" },
+  ].join(" ")
+
+  with_tool(() => {
+    outcome = run_command(options, input: input)
+    is_named = is_letters and has_several and not is_chosen
+    expect outcome.exit_code == 0 and outcome.stderr == if is_named { guessed(title) } else { "" }
+
+    written = read_file("out") else outcome.stdout
+    expect if is_letters { written == "J\n" } else { written.contains("<title>{title}</title>") }
+  })
+}
