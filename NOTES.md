@@ -37,6 +37,8 @@ None.
 - The default column is the first, after column 1, in which at least half of the filled cells are
   numbers, or else column 1. The column that `--label` names is passed over. Words such as NA and null
   don't count as filled.
+- A file has several columns if its first row has several cells, even empty ones. The line that names
+  a guessed column comes after the letters have been written, with `--out` too.
 - `#N/A`, `#DIV/0!`, `#VALUE!`, `#REF!`, `#NAME?`, `#NUM!` and `#NULL!`, in any case, count as NA does.
   Any other error, such as `#SPILL!`, is an ordinary word.
 - Labels come from column 1, or from the first column of words if the values are in column 1. A row

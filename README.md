@@ -19,7 +19,11 @@ semicolon outside quotes, as `0,5;1,25` does. So is one with a tab in every row,
 counts as a row, and blank lines don't. Say which you mean, as with `--separator semicolon`.
 
 The column that `--label` names is never guessed to be the values, though `--column` may name it. If no
-other column is mostly numbers, the file is refused.
+other column is mostly numbers, the file is refused. The picture's title names the stitched column.
+The letters have no title, so when `--letters` succeeds without `--column` on a file of several
+columns, one line on standard error names it:
+
+    sidewinder: stitched 'sales'; choose another with --column
 
 A column has one decimal mark, and a cell that's no number under it leaves a dent. The usual mark is a
 comma where semicolons separate the cells, and otherwise a point. The other mark is guessed if it

@@ -44,6 +44,7 @@ pub fn Source.row_count(self) -> Size {
 
 pub type Column {
   pub readonly title: Text,
+  pub readonly is_guessed: Bool,  // The file has other columns, and the user didn't choose.
   pub readonly rows: List<Row>,
   pub readonly series: numbers.Series,
   pub readonly grouping: Grouping?,
@@ -122,7 +123,8 @@ pub fn read(file: [u8], choices: Choices) -> Column {
 
   top = first.cell(value_at)
   title = if has_header and not top.is_empty() { visible(top) } else { "Column {value_at + 1}" }
-  grouping = choices.grouping else return Column { title, rows, series, grouping: none }
+  is_guessed = choices.values is none and first.cells.size > 1
+  grouping = choices.grouping else return Column { title, is_guessed, rows, series, grouping: none }
 
   entries = List.filled_by(body.size, at => totals.Entry {
     row: body[at].number,
@@ -130,12 +132,13 @@ pub fn read(file: [u8], choices: Choices) -> Column {
     value: series.values[at],
   })
 
-  by_period(title, entries, series, grouping)
+  by_period(title, is_guessed, entries, series, grouping)
 }
 
 // `series` is the one that the entries' values come from.
 fn by_period(
   title: Str,
+  is_guessed: Bool,
   entries: [totals.Entry],
   series: numbers.Series,
   grouping: Grouping,
@@ -181,7 +184,7 @@ fn by_period(
     cell: values[at].map(units => numbers.format(units, places, mark)) else "",
   })
 
-  Column { title, rows, series: numbers.Series { values, places, mark }, grouping }
+  Column { title, is_guessed, rows, series: numbers.Series { values, places, mark }, grouping }
 }
 
 fn Record.label(self, label_at: Size?) -> Str {

@@ -130,6 +130,12 @@ fn run(options: Options) {
   }
 
   io.save_or_print(output, add => add(result)) catch e { fail Failure.write_failed(e) }
+
+  // Unlike the picture, the letters have no title to give a wrong guess away.
+  if options.letters and tale.column.is_guessed {
+    title = system.unquoted_line(tale.column.title)
+    Log.line("sidewinder: stitched '{title}'; choose another with --column")
+  }
 }
 
 fn as_plain_text(tale: story.Story) -> Text {

@@ -25,9 +25,10 @@ fn not_replaced(name: Str) -> CommandResult {
 
 test "it reads a file or standard input" with scenarios {
   with_tool(() => {
-    expect run_command("--letters sales.csv") == CommandResult { stdout: sales_letters }
-    expect run_command("--letters", input: sales) == CommandResult { stdout: sales_letters }
-    expect run_command("--letters -", input: sales) == CommandResult { stdout: sales_letters }
+    stitched = CommandResult { stdout: sales_letters, stderr: guessed("sales") }
+    expect run_command("--letters sales.csv") == stitched
+    expect run_command("--letters", input: sales) == stitched
+    expect run_command("--letters -", input: sales) == stitched
   })
 }
 
@@ -65,11 +66,13 @@ test "--decimal says which mark is meant" with scenarios {
   with_tool(() => {
     expect run_command("--letters --decimal point", input: mistyped_sales) == CommandResult {
       stdout: "J_JJJ\n_ Feb (row 3): Fell flat on its face: “1,15” isn't a number.\n",
+      stderr: guessed("sales"),
     }
 
     thousands = "month\tsales\nJan\t1.200\nFeb\t950\nMar\t1.100\nApr\t1.150\nMay\t4.000\n"
     expect run_command("--letters --decimal comma", input: thousands) == CommandResult {
       stdout: "JJJJO\nO May (row 6): Startled by 4.000: anything over 1350 is an outlier here.\n",
+      stderr: guessed("sales"),
     }
 
     expect run_command("sales.csv --decimal {each("dot", ".", "Point")}").exit_code == 2
@@ -88,7 +91,8 @@ test "an accountant's zero is a zero" with scenarios {
     """
 
   with_tool(() => {
-    expect run_command("--letters", input: refunds) == CommandResult { stdout: letters }
+    expect run_command("--letters", input: refunds)
+      == CommandResult { stdout: letters, stderr: guessed("refunds") }
     expect run_command("", input: refunds).stdout.contains(">$ -</text>")
   })
 }
@@ -103,7 +107,7 @@ test "a spreadsheet's error in the first row leaves a dent" with scenarios {
 
   with_tool(() => {
     expect run_command("--letters", input: "Jan,#DIV/0!\nFeb,5%\nMar,#REF!\nApr,7%\n")
-      == CommandResult { stdout: letters }
+      == CommandResult { stdout: letters, stderr: guessed("Column 2") }
   })
 }
 
@@ -178,7 +182,8 @@ fn expect_replaced_only_if(is_replaceable: Bool, contents: [u8]) {
   options = each("", "--letters")
   outcome = run_command("sales.csv -o old {options}")
   if is_replaceable {
-    expect outcome == CommandResult {}
+    expect outcome
+      == CommandResult { stderr: if options.is_empty() { "" } else { guessed("sales") } }
     expect read_file("old") == run_command("sales.csv {options}").stdout
   } else {
     expect outcome == not_replaced("old")
@@ -244,7 +249,7 @@ test "whatever the tool saves, it can replace" (rows: List<(Text, i8?)>) with sc
     saved = run_command("-o old -c 2 --separator comma {each("", "--letters")}", input: input)
     if saved.exit_code == 1 { return }
     expect saved == CommandResult {}
-    expect run_command("sales.csv -o old --letters") == CommandResult {}
+    expect run_command("sales.csv -o old --letters") == CommandResult { stderr: guessed("sales") }
     expect read_file("old") == sales_letters
   })
 }
@@ -324,7 +329,8 @@ test "a week runs on into the new year" with scenarios {
     """
 
   with_tool(() => {
-    expect run_command("--by week --letters", input: input) == CommandResult { stdout: letters }
+    expect run_command("--by week --letters", input: input)
+      == CommandResult { stdout: letters, stderr: guessed("visits") }
   })
 }
 
@@ -352,7 +358,7 @@ test "--dates says how to read a date whose year is last" with scenarios {
 
   with_tool(() => {
     expect run_command("--by day --dates mdy --label date --letters", input: input)
-      == CommandResult { stdout: letters }
+      == CommandResult { stdout: letters, stderr: guessed("amount") }
   })
 }
 
@@ -444,7 +450,7 @@ test "--average stitches each period's mean" with scenarios {
 
   with_tool(() => {
     expect run_command("--by quarter --average --dates dmy --letters", input: input)
-      == CommandResult { stdout: letters }
+      == CommandResult { stdout: letters, stderr: guessed("Grad") }
   })
 }
 
@@ -457,10 +463,10 @@ test "--average needs --by" with scenarios {
   })
 }
 
-fn expect_letters(options: Str, input: Str, lines: List<Text>) {
+fn expect_letters(options: Str, input: Str, lines: List<Text>, title: Str = "amount") {
   with_tool(() => {
     expect run_command("{options} --letters", input: input)
-      == CommandResult { stdout: lines.join("\n") + "\n" }
+      == CommandResult { stdout: lines.join("\n") + "\n", stderr: guessed(title) }
   })
 }
 
@@ -498,10 +504,12 @@ test "a quiet quarter may start a trend, or reverse one" with scenarios {
 
     """
 
-  expect_letters("--by quarter --zeros --dates dmy", input, [
-    "JJJJJWJ",
-    "W 2026-Q2 (no rows): Skidded down to 0, after climbing from 0 (2025-Q2) to 3,5.",
-  ])
+  expect_letters(
+    "--by quarter --zeros --dates dmy",
+    input,
+    ["JJJJJWJ", "W 2026-Q2 (no rows): Skidded down to 0, after climbing from 0 (2025-Q2) to 3,5."],
+    title: "Betrag",
+  )
 }
 
 test "a quiet day equals one whose rows come to zero" with scenarios {
@@ -601,6 +609,7 @@ test "a semicolon in quotes separates nothing" with scenarios {
   with_tool(() => {
     expect run_command("--letters", input: input) == CommandResult {
       stdout: "JJOJJ\nO blue;big (row 3): Startled by 900: anything over 67.5 is an outlier here.\n",
+      stderr: guessed("Column 2"),
     }
   })
 }
@@ -610,8 +619,10 @@ const months =
 
 test "the labels aren't totaled in place of the sales" with scenarios {
   with_tool(() => {
-    expect run_command("--by month --label month --letters", input: months).stdout
-      == "JJOJJ\nO 2026-03 (1 row): Startled by 900: anything over 67.5 is an outlier here.\n"
+    expect run_command("--by month --label month --letters", input: months) == CommandResult {
+      stdout: "JJOJJ\nO 2026-03 (1 row): Startled by 900: anything over 67.5 is an outlier here.\n",
+      stderr: guessed("sales"),
+    }
   })
 }
 
