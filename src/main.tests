@@ -670,3 +670,25 @@ test "a guess among several columns is named just when the letters don't have a 
     expect if is_letters { written == "J\n" } else { written.contains("<title>{title}</title>") }
   })
 }
+
+test "two payments in one cell leave a dent" with scenarios {
+  input = "date,amount\n2026-03-02,$   1 250\n2026-03-03,\"120\n130\"\n2026-03-04,1\u{a0}220\n"
+    + "2026-03-05,1280\n2026-03-06,1210\n"
+  expect_letters("--by day", input, [
+    "J_JJJ",
+    "_ 2026-03-03 (1 row): Fell flat on its face: row 3 has no number.",
+  ])
+  expect_letters("", input, [
+    "J_JJJ",
+    "_ 2026-03-03 (row 3): Fell flat on its face: “120 130” isn't a number.",
+  ])
+}
+
+test "columns that are lined up, and rows that end in CR under an LF, aren't run together"
+    with scenarios {
+  input = each(
+    "day  sales\n1    100\n2    110\n3    900\n4    105\n5    120\n",
+    "sales\n100\r110\r900\r105\r120\r",
+  )
+  expect_refused("", input, "no column is mostly numbers; choose one with --column")
+}
