@@ -465,3 +465,57 @@ test "the header settles whether the labels were given by name or by number" {
   expect summary("k,v,2\na,5,6\n", Choices { labels: "2" }) == "v: 6=5"
   expect summary("Jan,1\nFeb,2\n", Choices { labels: "1" }) == "Column 2: Jan=1 Feb=2"
 }
+
+// What may stand between two digits, or around them. A direction mark is dropped, so it's no gap.
+table Gap        | written: Str | kind: GapKind {
+  space          | " "          | :space
+  no_break       | "\u{a0}"     | :space
+  thin           | "\u{2009}"   | :space
+  narrow         | "\u{202f}"   | :space
+  ideographic    | "\u{3000}"   | :space
+  tab            | "\t"         | :divider
+  line_feed      | "\n"         | :divider
+  carriage       | "\r"         | :divider
+  vertical_tab   | "\u{b}"      | :divider
+  form_feed      | "\u{c}"      | :divider
+  next_line      | "\u{85}"     | :divider
+  line_separator | "\u{2028}"   | :divider
+  paragraph      | "\u{2029}"   | :divider
+  direction_mark | "\u{202a}"   | :unseen
+}
+
+type GapKind = space | divider | unseen
+
+fn text_of(gaps: [Gap]) -> Text { gaps.map(gap => gap.written).join("") }
+
+// Tries the cell with quotes, and also without them unless it has an LF.
+fn expect_joined_only_by_one_space(between: [Gap], around: [Gap]) {
+  seen = between.filter(gap => gap.kind is not :unseen)
+  is_number = seen.is_empty() or (seen is [only] and only.kind is :space)
+
+  padding = text_of(around)
+  cell = "{padding}${padding}120{text_of(between)}130{padding}"
+  written = if cell.has('\n') or each(true, false) { "\"{cell}\"" } else { cell }
+  ending = each("\n", "\r\n")
+  file = "k|v|w{ending}a|{written}|5{ending}"
+
+  column = read(file, Choices { values: "v", separator: '|' })
+  expect column.series.values == [if is_number { some(Integer.from_int(120_130)) } else { none }]
+  expect column.rows[0].cell.ends_with(if seen.is_empty() { "120130" } else { "120 130" })
+  expect read(file, Choices { separator: '|' }).title == if is_number { "v" } else { "w" }
+}
+
+test "digits are one number only if at most one space parts them" (
+  between: List<Gap>,
+  around: List<Gap>,
+) {
+  expect_joined_only_by_one_space(between, around)
+}
+
+test "each gap, and each two gaps, join digits only if they come to one space" {
+  first = each(Gap.all)
+  expect_joined_only_by_one_space(
+    if each(true, false) { [first] } else { [first, each(Gap.all)] },
+    [],
+  )
+}
