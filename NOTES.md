@@ -26,6 +26,7 @@ None.
 14. Without `--separator`, a file is never split at commas if every row has a semicolon outside quotes,
     or every row has a tab, or every row has a bar.
 15. The column that `--label` names is stitched only if `--column` names it too.
+16. Digits that a line break, a tab or a run of spaces keeps apart are never stitched as one number.
 
 ## Other rules
 - Where the quartiles are equal, any other value is an O, even one 7.01 among 7s.
@@ -56,6 +57,8 @@ None.
 - A number may have an exponent, a currency symbol, a percent sign, groups of three digits, or
   brackets for a negative. The symbol may be on either side of the sign or the brackets. 12% is
   stitched as 12.
+- A vertical tab, a form feed, U+0085, U+2028 and U+2029 part digits as a line break does. So does a CR
+  that doesn't end its row. A cell with parted digits is an ordinary word, in the header's guess too.
 - One hyphen and one currency symbol, in either order and with any spaces, is zero, in the guesses
   too. It's shown as written. A bare `-` is a missing value, and `$ - €` or `$ –` isn't a number.
 - `--decimal` changes no other guess. A cell that fits either mark counts as a number in those, so a

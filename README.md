@@ -30,6 +30,10 @@ comma where semicolons separate the cells, and otherwise a point. The other mark
 makes numbers of more cells. But if some cell is then a different number under each, as 1,200 is, the
 file is refused with that cell's row. Say which you mean with `--decimal point` or `--decimal comma`.
 
+A cell isn't a number, in the guesses either, if two of its digits are parted by a line break, a tab or
+more than one space. It's still shown on one line, so 120 over 130 is `120 130`. One space of any kind
+groups digits, as in `1 250`, and any spaces may stand at a cell's ends or beside its symbol.
+
 `--out` replaces a file only if it's empty or looks like this tool's own output, and never if it's the
 input. A picture begins with `<svg`. In letters, the first line has only J, O, W, Z and `_`, and each
 later one begins with O, W, Z or `_` and a space. Any other file is left as it was, and the tool exits

@@ -91,6 +91,7 @@ pub fn Problem.message(self) -> Text {
   }
 }
 
+// A cell keeps the gaps inside it, since they decide whether its digits are one number.
 data Record { number: Size, cells: List<Text> }
 
 // A short row has left off its last cells, so they're empty.
@@ -111,7 +112,7 @@ pub fn read(file: [u8], choices: Choices) -> Column {
 
   usual_mark: numbers.DecimalMark = if separator == ';' { :comma } else { :point }
   series = numbers.read_series(
-    rows.map(row => row.cell),
+    body.map(record => "{record.cell(value_at)}"),
     usual_mark,
     choices.decimal_mark,
   ) catch e {
@@ -122,7 +123,12 @@ pub fn read(file: [u8], choices: Choices) -> Column {
   }
 
   top = first.cell(value_at)
-  title = if has_header and not top.is_empty() { visible(top) } else { "Column {value_at + 1}" }
+  title = if has_header and not top.is_empty() {
+    visible(on_one_line(top))
+  } else {
+    "Column {value_at + 1}"
+  }
+
   is_guessed = choices.values is none and first.cells.size > 1
   grouping = choices.grouping else return Column { title, is_guessed, rows, series, grouping: none }
 
@@ -187,8 +193,8 @@ fn by_period(
   Column { title, is_guessed, rows, series: numbers.Series { values, places, mark }, grouping }
 }
 
-fn Record.label(self, label_at: Size?) -> Str {
-  if label_at is some(at) { @cell(at) } else { "" }
+fn Record.label(self, label_at: Size?) -> Text {
+  if label_at is some(at) { on_one_line(@cell(at)) } else { "" }
 }
 
 fn Record.date(self, label_at: Size?, grouping: Grouping) -> time.Date {
@@ -202,7 +208,7 @@ fn Record.row(self, value_at: Size, label_at: Size?) -> Row {
   Row {
     source: :row(@number),
     label: if label.is_empty() { "row {@number}" } else { visible(label) },
-    cell: visible(@cell(value_at)),
+    cell: visible(on_one_line(@cell(value_at))),
   }
 }
 
@@ -269,7 +275,10 @@ fn guess_separator(text: Str) -> csv.Separator {
 // Blank lines are skipped, except between the rows of a one-column file, where that's how a
 // spreadsheet writes a missing value.
 fn read_records(text: Str, separator: csv.Separator) -> List<Record> {
-  repaired = csv.repair(text, separator, csv.Leniency {
+  // Where a CR doesn't end a row, the library reads it as a space. With a second space after it, it
+  // can't pass for the one that groups digits.
+  spaced = text.replace("\r", "\r ").replace("\r \n", "\r\n")
+  repaired = csv.repair(spaced, separator, csv.Leniency {
     quotes: :allow_bare,
     trim_around_quotes: true,
     allow_lone_cr: true,
@@ -279,7 +288,7 @@ fn read_records(text: Str, separator: csv.Separator) -> List<Record> {
   var reader = csv.reader_with_blank_lines(repaired, separator)
   var records = List<Record>(), blanks = List<Record>()
   while reader.next() {
-    record = Record { number: reader.row_number, cells: reader.row.map(cell => on_one_line(cell)) }
+    record = Record { number: reader.row_number, cells: reader.row.map(cell => tidy(cell)) }
 
     // The line itself tells a blank from a quoted cell that's empty.
     if record.cells is [""] and is_blank_line(lines[reader.line - 1]) {
@@ -304,18 +313,22 @@ fn read_records(text: Str, separator: csv.Separator) -> List<Record> {
   records
 }
 
-// Trims the cell, turns each run of spaces or line breaks into one space, and drops any character
-// that sets the direction.
-fn on_one_line(cell: Str) -> Text {
-  unicode.words(unicode.split_where(cell, sets_direction).join("")).join(" ")
+// Trims the cell, and drops any character that sets the direction.
+fn tidy(cell: Str) -> Text {
+  unicode.trim(unicode.split_where(cell, sets_direction).join(""))
 }
+
+// Turns each run of spaces or line breaks into one space. No number may be read from the result.
+fn on_one_line(cell: Str) -> Text { unicode.words(cell).join(" ") }
+
+fn Record.names(self) -> List<Text> { @cells.map(cell => on_one_line(cell)) }
 
 // These are unseen, but can reorder the text after them, such as the row's number in a note.
 fn sets_direction(c: Char) -> Bool { c is '\u{202a}'..='\u{202e}' | '\u{2066}'..='\u{2069}' }
 
 fn find_name(first: Record, wanted: Str) -> Size? {
-  name = on_one_line(wanted)
-  first.cells.find(name) else first.cells.find_where(cell => unicode.equals_no_case(cell, name))
+  (name, names) = (on_one_line(tidy(wanted)), first.names())
+  names.find(name) else names.find_where(other => unicode.equals_no_case(other, name))
 }
 
 fn find_number(first: Record, wanted: Str) -> Size? {
@@ -330,7 +343,7 @@ fn look_up(first: Record, wanted: Str, has_header: Bool) -> Size? {
 }
 
 fn find_column(first: Record, wanted: Str, has_header: Bool) -> Size {
-  look_up(first, wanted, has_header) else fail Problem.no_such_column(wanted, first.cells)
+  look_up(first, wanted, has_header) else fail Problem.no_such_column(wanted, first.names())
 }
 
 fn chosen_labels(first: Record, choices: Choices, has_header: Bool) -> Size? {

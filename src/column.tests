@@ -519,3 +519,11 @@ test "each gap, and each two gaps, join digits only if they come to one space" {
     [],
   )
 }
+
+test "a name or a date is still read on one line" {
+  file = "\"the\nday\",\"net  \tsales\"\n\"2026-03-09\t9:30\",5\n"
+  grouping = Grouping { unit: :day }
+  expect summary(file, Choices { values: "Net sales", labels: "the  day", grouping })
+    == "net sales: 2026-03-09=5"
+  expect outcome(file, Choices { values: "x" }).ends_with("has: the day, net sales")
+}

@@ -132,7 +132,7 @@ fn parse(cell: Str, mark: DecimalMark) -> Number? {
 
 // The accounting format writes zero as $ - or - €.
 fn is_accountants_zero(cell: Str) -> Bool {
-  match cell.char_list().filter(c => not is_gap(c)) {
+  match cell.char_list().filter(c => not c.is_space()) {
     [symbol, '-'] | ['-', symbol] => is_currency(symbol)
     else => false
   }
@@ -142,16 +142,18 @@ fn is_sign_or_unit(c: Char) -> Bool { c is '-' | '+' | '(' | ')' or is_unit(c) }
 
 fn without_units(text: Str) -> Text { unicode.split_where(text, is_unit).join("") }
 
-fn is_unit(c: Char) -> Bool { c is '%' or is_gap(c) or is_currency(c) }
+fn is_unit(c: Char) -> Bool { c is '%' or c.is_space() or is_currency(c) }
 
 fn is_currency(c: Char) -> Bool { unicode.category(c).label == "Sc" }
 
-fn is_gap(c: Char) -> Bool { c is ' ' | '\u{a0}' | '\u{202f}' }
+// A space of any width, but not a tab or a line break.
+fn can_group(c: Char) -> Bool { c.is_space() and unicode.category(c) is :space_separator }
 
 // Turns 1,234,567 into 1234567. It's strict about groups of three, so that 1,5 is never fifteen.
+// Two spaces have an empty group between them, so they never join digits either.
 fn without_grouping(whole: Str, mark: DecimalMark) -> Text? {
   groups =
-    whole.split_text(mark.grouping).list().flat_map(part => unicode.split_where(part, is_gap))
+    whole.split_text(mark.grouping).list().flat_map(part => unicode.split_where(part, can_group))
   if groups.size == 1 { return whole }
 
   leading = try groups.first()
