@@ -692,3 +692,9 @@ test "columns that are lined up, and rows that end in CR under an LF, aren't run
   )
   expect_refused("", input, "no column is mostly numbers; choose one with --column")
 }
+
+test "a subtotal isn't counted as an order" with scenarios {
+  input =
+    "date,amount\n2026-03-09 9:30 AM,5\n2026-03-09T14:00,6\n2026-03-09 Total,11\n2026-03-10,12\n"
+  expect_refused("--by day", input, no_date_in(4))
+}
