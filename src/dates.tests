@@ -1,3 +1,5 @@
+import unicode
+
 fn read_day(cell: Str, order: Order? = none) -> Text { "{read(cell, order, needs_day: true)}" }
 
 fn any_order() -> Order? { each(none, some(Order.dmy), some(Order.mdy)) }
@@ -12,7 +14,7 @@ expect read_day("9999-12-31") == "9999-12-31"
 expect read_day("2000-02-29") == "2000-02-29"
 
 test "a time and zone are ignored" {
-  rest = each("T23:59:59.999-05:00", " 9:30 AM", " 2027/1/1", "T", " é")
+  rest = each("T23:59:59.999-05:00", " 9:30 AM", " 2027/1/1", " Mon 9", " ٩:٣٠")
   expect read_day("{each("2026-03-09", "9.3.2026")}{rest}", :dmy) == "2026-03-09"
 }
 
@@ -26,7 +28,7 @@ test "with its year last, a date is never guessed" {
 }
 
 test "a month is a date, unless a day is needed" {
-  cell = each("2026-03", "2026-3", "2026/03", "2026.03", "2026-03 (est.)")
+  cell = each("2026-03", "2026-3", "2026/03", "2026.03", "2026-03 00:00")
   expect "{read(cell, any_order(), needs_day: false)}" == "2026-03-01"
   expect read_day(cell) fails :not_a_date
 }
@@ -60,9 +62,22 @@ test "a date reads back, however it's written" (number: DayNumber) {
 
 test "whatever follows a date, it's that date or is refused" (rest: Text) {
   cell = "2026-03-19{each("", " ", "T")}{rest}"
-  if cell is "2026-03-19" or cell[10] is ' ' | 'T' {
+  has_digit = rest.char_list().any(c => unicode.category(c) is :decimal_number)
+  if cell is "2026-03-19" or (cell[10] is ' ' | 'T' and has_digit) {
     expect read_day(cell) == "2026-03-19"
   } else {
     expect read_day(cell) fails :not_a_date
+  }
+}
+
+test "with words and no digit after it, no form of date is a date" (words: Text) {
+  date = each("2026-03-09", "2026/3/9", "2026.03.09", "3/9/2026", "31.2.2026", "2026-03", "2026.03")
+  drawn = unicode.split_where(words, c => unicode.category(c) is :decimal_number).join("")
+  cell = date + each(" Total", "Total", " Mon", " (est.)", " é", "T", " {drawn}", "T{drawn}")
+  for needs_day in [true, false] {
+    expect not looks_like_one(cell, needs_day)
+    for order in [none, some(Order.dmy), some(Order.mdy)] {
+      expect read(cell, order, needs_day) fails :not_a_date
+    }
   }
 }
