@@ -87,6 +87,8 @@ None.
 - `3/3/2026` needs `--dates` too, though both orders agree. `3/2026` isn't a date.
 - `2026/3` and `2026.03` are months, as `2026-03` is. `2026.1` is refused, since it's also what a
   spreadsheet makes of `2026.10`.
+- After a date's space or `T`, a digit of any script will do. `2026-03-09T` has none, so it isn't a
+  date. A first row with such a label and a word for its value is a header, as it is with `Total`.
 - A time and zone never move a date to another day.
 - Of several rows with the earliest or the latest date, a refusal names the first. There `2026-03`
   counts as 1 March.

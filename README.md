@@ -85,12 +85,13 @@ The dates are the labels, so `--label` chooses their column.
 | Date | How it's read |
 |-|-|
 | `2026-03-09`, `2026/3/9` or `2026.03.09` | Year, month, day. The year is from 1000 to 9999. |
-| `2026-03-09T23:59-05:00` or `2026-03-09 9:30 AM` | The same. Whatever follows a space or a `T` is ignored. |
+| `2026-03-09T23:59-05:00` or `2026-03-09 9:30 AM` | The same. After any form of date, what follows a space or a `T` is ignored if it has a digit, as a time does. |
 | `3/9/2026` | As `--dates dmy` or `--dates mdy` says. Without that, the file is refused. |
 | `2026-03` | As that month. By day or week, the file is refused. |
 
-Any other label, such as an empty one or `Total`, refuses the file, and so do more than 10,000 periods.
-The tool then says which row to look at, writes nothing and exits with 1.
+Any other label, such as an empty one, `Total`, `2026-03-09 Total` or `2026-03-09 Mon`, refuses the
+file, and so do more than 10,000 periods. The tool then says which row to look at, writes nothing and
+exits with 1.
 
 ## Limits
 These files are stitched with no warning, though perhaps not as you meant:

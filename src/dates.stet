@@ -1,5 +1,6 @@
 // Reads a cell as a date. Nothing is guessed, since a wrong guess moves a row to another period.
 import time { Date }
+import unicode
 
 // Which of the day and the month comes first, in a date whose year is last.
 pub type Order = dmy | mdy
@@ -8,11 +9,15 @@ pub type Order = dmy | mdy
 pub type Problem = not_a_date | needs_order | no_such_day
 
 const joiners = ascii_set("-/.")
-const time_starts = ascii_set(" T")
 
 // Unless `needs_day`, a month such as 2026-03 is a date too, and is read as its first day.
 pub fn read(cell: Str, order: Order?, needs_day: Bool) -> Date {
-  written = cell.split_in(time_starts)[0].bytes
+  (date, rest) = unicode.split_prefix_where(cell, c => c is not ' ' | 'T')
+
+  // A time has a digit. Words alone may make the row a subtotal, as in 2026-03-09 Total.
+  if not rest.is_empty() and not rest.chars.any(unicode.is_digit) { fail Problem.not_a_date }
+
+  written = date.bytes
   joiner = written.first_where(byte => joiners.has(byte)) else fail Problem.not_a_date
   parts = written.split(joiner).list()
   match parts.map(part => read_part(part)) {
