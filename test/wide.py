@@ -1,0 +1,33 @@
+#!/usr/bin/env python3
+"""Checks that empty columns don't slow the guesses of the built program, $PROGRAM.
+
+Each file is timed against itself with nothing left to guess, so a slow machine doesn't matter.
+"""
+import os
+import subprocess
+
+WIDTH = 16_384  # As many columns as a spreadsheet has.
+PADDING = "," * (WIDTH - 1)
+
+
+def run(*options):
+    """The letters for in.csv, and the processor's seconds that they took."""
+    before = os.times()
+    command = [os.environ["PROGRAM"], "in.csv", "--letters", *options]
+    letters = subprocess.run(command, capture_output=True, text=True, check=True, timeout=50).stdout
+    after = os.times()
+    return letters, after.children_user - before.children_user
+
+
+def check(name, header, rows, column="sales"):
+    with open("in.csv", "w") as file:
+        file.writelines(f"{line}\n" for line in [header, *rows])
+
+    told, told_seconds = run("--column", column, "--label", column, "--header", "yes")
+    guessed, seconds = run()
+    assert guessed == told == "J" * len(rows) + "\n", name
+    assert seconds <= 3 * told_seconds + 1, f"{name}: {seconds:.1f} s, against {told_seconds:.1f} s"
+
+
+check("a padded header", "sales" + PADDING, range(1, 10_001))
+check("padded rows", "sales" + PADDING, [f"{n}{PADDING}" for n in range(1, 2001)])
