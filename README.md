@@ -49,7 +49,8 @@ with 2, so remove it or choose another name.
 
 The first line that fits wins, and a dent ends a trend or a repeat. A gold knot marks each stem's
 tip. Past about a month of rows, the tracks wrap onto further ridges. A row takes about 1 KB of SVG
-and a mishap 4 KB, and 100,000 rows take a few seconds.
+and a mishap 4 KB, and 100,000 rows take a few seconds. Empty columns take no longer than it takes to
+read their commas.
 
 ## By day, week, month, quarter or year
 For an export with a row for each order, `--by` stitches one total for each period:

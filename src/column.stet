@@ -315,6 +315,7 @@ fn read_records(text: Str, separator: csv.Separator) -> List<Record> {
 
 // Trims the cell, and drops any character that sets the direction.
 fn tidy(cell: Str) -> Text {
+  if cell.is_empty() { return "" }  // A spreadsheet may pad each row with thousands of these.
   unicode.trim(unicode.split_where(cell, sets_direction).join(""))
 }
 
@@ -375,7 +376,7 @@ fn find_values(records: [Record], choices: Choices, has_header: Bool, ruled_out:
 
 fn find_labels(records: [Record], choices: Choices, has_header: Bool, value_at: Size) -> Size? {
   if choices.labels is some(wanted) { return find_column(records[0], wanted, has_header) }
-  guess_labels(records, records[if has_header { 1 } else { 0 }..], value_at)
+  guess_labels(records, has_header, value_at)
 }
 
 fn guess_header(records: [Record], choices: Choices) -> Bool {
@@ -403,38 +404,51 @@ fn guess_header(records: [Record], choices: Choices) -> Bool {
   if is_word(top) { return true }
 
   // NA may be a missing value or North America, so see if other columns of numbers have names.
-  for at, cell in first.cells {
-    if is_word(cell) and is_mostly_numbers(records, at) { return true }
-  }
-
-  false
+  search(records, 0, first.cells.size, cells => is_word(cells.top) and cells.is_mostly_numbers())
+    is not none
 }
 
 fn is_word(cell: Str) -> Bool { not numbers.is_blank(cell) and not numbers.is_number(cell) }
 
 // The first column is the last resort, since numbers there are usually years or ids.
 fn guess_values(records: [Record], ruled_out: Size?) -> Size {
-  for at in 1..records[0].cells.size {
-    if ruled_out != at and is_mostly_numbers(records, at) { return at }
-  }
+  width = records[0].cells.size
+  later = search(records, 1, width, cells => ruled_out != cells.at and cells.is_mostly_numbers())
+  if later is some(at) { return at }
 
-  if ruled_out != 0 and is_mostly_numbers(records, 0) { 0 } else { fail Problem.no_numbers }
+  first = search(records, 0, 1, cells => ruled_out != cells.at and cells.is_mostly_numbers())
+  first else fail Problem.no_numbers
 }
 
-// `body` is the records without their header.
-fn guess_labels(records: [Record], body: [Record], value_at: Size) -> Size? {
+fn guess_labels(records: [Record], has_header: Bool, value_at: Size) -> Size? {
   if value_at != 0 { return 0 }
-  for at in 1..records[0].cells.size {
-    has_words = body.any(record => is_word(record.cell(at)))
-    if has_words and not is_mostly_numbers(records, at) { return at }
+  search(records, 1, records[0].cells.size, cells => {
+    has_words = (not has_header and is_word(cells.top)) or cells.below.any(cell => is_word(cell))
+    has_words and not cells.is_mostly_numbers()
+  })
+}
+
+// A column's first cell, and those under it that aren't empty.
+data Cells { at: Size, top: Str, below: List<Str> }
+
+// Blank cells don't count against a column, and nor does its first, which may be its name.
+fn Cells.is_mostly_numbers(self) -> Bool {
+  number_count = @below.count(cell => numbers.is_number(cell)) + Int(numbers.is_number(@top))
+  filled_count = @below.count(cell => not numbers.is_blank(cell))
+  number_count > 0 and 2 * number_count >= filled_count
+}
+
+// Returns the first column in `start..end` that fits. A row is dropped once it has run out of
+// cells, so short rows under a wide header take no time.
+fn search(records: [Record], start: Size, end: Size, fits: fn(Cells) -> Bool) -> Size? {
+  claim if result is some(at) { start <= at < end }
+
+  var rows = records[1..].map(record => record.cells[..])
+  for at in start..end {
+    rows.retain(row => at < row.size)
+    below = rows.filter_map(row => if row[at].is_empty() { none } else { some(row[at][..]) })
+    if fits(Cells { at, top: records[0].cell(at), below }) { return at }
   }
 
   none
-}
-
-// Blank cells don't count against a column, and nor does its first, which may be its name.
-fn is_mostly_numbers(records: [Record], at: Size) -> Bool {
-  number_count = records.count(record => numbers.is_number(record.cell(at)))
-  filled_count = records[1..].count(record => not numbers.is_blank(record.cell(at)))
-  number_count > 0 and 2 * number_count >= filled_count
 }

@@ -11,12 +11,12 @@ PADDING = "," * (WIDTH - 1)
 
 
 def run(*options):
-    """The letters for in.csv, and the processor's seconds that they took."""
+    """The line of letters for in.csv, and the processor's seconds that they took."""
     before = os.times()
     command = [os.environ["PROGRAM"], "in.csv", "--letters", *options]
     letters = subprocess.run(command, capture_output=True, text=True, check=True, timeout=50).stdout
     after = os.times()
-    return letters, after.children_user - before.children_user
+    return letters.splitlines()[0], after.children_user - before.children_user
 
 
 def check(name, header, rows, has_header=True):
@@ -26,8 +26,7 @@ def check(name, header, rows, has_header=True):
     column = "sales" if has_header else "1"
     told, told_seconds = run("--column", column, "--label", column, "--header", "yes" if has_header else "no")
     guessed, seconds = run()
-    assert guessed == told, name
-    assert guessed.splitlines()[0] == ("" if has_header else "_") + "J" * len(rows), name
+    assert guessed == told == ("" if has_header else "_") + "J" * len(rows), name
     assert seconds <= 3 * told_seconds + 1, f"{name}: {seconds:.1f} s, against {told_seconds:.1f} s"
 
 
