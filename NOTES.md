@@ -34,7 +34,7 @@ None.
 - The foot of a hanging stem is its lower end, so a W never turns into an M.
 - In looking for a semicolon, tab or bar in every row, a quote opens a cell at the start of a row, or
   after any of the four separators. Any other, as in `5" nail`, hides nothing. If several are in every
-  row, the refusal names the first in that order.
+  row, the refusal names the first in that order. A file with no comma is never refused for this.
 - The default column is the first, after column 1, in which at least half of the filled cells are
   numbers, or else column 1. The column that `--label` names is passed over. Words such as NA and null
   don't count as filled.

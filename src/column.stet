@@ -231,14 +231,12 @@ fn is_blank_line(line: Str) -> Bool { unicode.trim(line).is_empty() }
 fn find_separator(text: Str) -> csv.Separator {
   guess = guess_separator(text)
   rivals = Separator.all.filter(rival => rival is not :comma and text.has(rival.symbol))
-  if guess != ',' or rivals.is_empty() { return guess }
+  if guess != ',' or not text.has(',') or rivals.is_empty() { return guess }
 
   lines = csv.repair(mask_quoted(text), ',', csv.Leniency { allow_lone_cr: true }).lines()
   rows = lines.filter(line => not is_blank_line(line))
   for rival in rivals {
-    if not rows.is_empty() and rows.all(row => row.has(rival.symbol)) {
-      fail Problem.rival_separator(rival)
-    }
+    if rows.all(row => row.has(rival.symbol)) { fail Problem.rival_separator(rival) }
   }
 
   guess

@@ -425,6 +425,10 @@ test "a quote that's never closed hides no rows" {
   expect summary("k;\"l,v,w\na,5,x\n") == "v: a=5"
 }
 
+test "a file with no comma isn't split at any, so it may be padded with tabs" {
+  expect summary(" \"5\"\t\n \"6\"\t\n") == "Column 1: row 1=5 row 2=6"
+}
+
 test "different separators in different rows put the comma in no doubt" {
   expect summary("k;l,v,w\na|b,5,x\nc\td,6,x\n") == "v: a|b=5 c d=6"
 }
