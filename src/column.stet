@@ -410,12 +410,15 @@ fn is_word(cell: Str) -> Bool { not numbers.is_blank(cell) and not numbers.is_nu
 
 // The first column is the last resort, since numbers there are usually years or ids.
 fn guess_values(records: [Record], ruled_out: Size?) -> Size {
-  width = records[0].cells.size
-  later = search(records, 1, width, cells => ruled_out != cells.at and cells.is_mostly_numbers())
-  if later is some(at) { return at }
+  claim if succeeds { ruled_out != result }
 
-  first = search(records, 0, 1, cells => ruled_out != cells.at and cells.is_mostly_numbers())
-  first else fail Problem.no_numbers
+  for (start, end) in [(1, records[0].cells.size), (0, 1)] {
+    found =
+      search(records, start, end, cells => ruled_out != cells.at and cells.is_mostly_numbers())
+    if found is some(at) { return at }
+  }
+
+  fail Problem.no_numbers
 }
 
 fn guess_labels(records: [Record], has_header: Bool, value_at: Size) -> Size? {
@@ -439,8 +442,6 @@ fn Cells.is_mostly_numbers(self) -> Bool {
 // Returns the first column in `start..end` that fits. A row is dropped once it has run out of
 // cells, so short rows under a wide header take no time.
 fn search(records: [Record], start: Size, end: Size, fits: fn(Cells) -> Bool) -> Size? {
-  claim if result is some(at) { start <= at < end }
-
   var rows = records[1..].map(record => record.cells[..])
   for at in start..end {
     rows.retain(row => at < row.size)
