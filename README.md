@@ -95,12 +95,16 @@ file, and so do more than 10,000 periods. The tool then says which row to look a
 exits with 1.
 
 ## Limits
-These files are stitched with no warning, though perhaps not as you meant:
+The separator and the column are still guesses, so look at the title, or at the line beside the
+letters. These files are stitched, though perhaps not as you meant:
 
 | File | How it's read | The way around it |
 |-|-|-|
 | An unquoted `Jan,1,200,` under `month,sales,note` | The sales are 1, and the note is 200. | Quote it as `"1,200"`, or write `1200`. |
 | A lone column of `1,5` and `2,5`, with no header | It's two columns, and both values are 5. | `--separator semicolon` |
+| Semicolons, tabs or bars that some row lacks, with commas in the header too | It may be split at its commas. | `--separator` |
+| Other numbers before yours, as under `date,invoice,amount` | The invoice numbers are stitched. | `--column amount` |
+| Two numbers with one space between them, such as `3 900` | It's one number, 3900. | Put a separator between them. |
 | A header of numbers, such as `shop,2026` | It's a row of data. | `--header yes` |
 | A blank first or last line in a one-column file | It's skipped, and leaves no dent. | Write `NA` or `""` on that line. |
 | A column in which every cell fits both decimal marks, such as `1.200` and `950` | It has the usual mark, so with commas or tabs between the cells, 1.200 is 1.2. | `--decimal comma` or `--decimal point` |
@@ -108,7 +112,9 @@ These files are stitched with no warning, though perhaps not as you meant:
 With no header, a first value that's an unknown word, such as `#SPILL!`, is taken for the column's
 name. Give `--header no` to have it leave a dent. With `--by`, a date beside it is enough.
 
-`--by` has two limits of its own:
+`--by` has three limits of its own:
+- A subtotal whose label has a time or any other digit after its date, as `2026-03-09 0:00 Total` does,
+  still counts as an order. Remove the subtotals.
 - A two-digit year, as in `3/9/26`, is refused. Export the dates with all four digits.
 - A first or last period that the export cuts short may trip the snake, as August does above, since
   its total is of fewer days. Export whole periods, or remove those rows.
@@ -162,6 +168,9 @@ All of the proofs assume that Stet's libraries, such as `big` for exact numbers,
 
 ## What's only tested
 - Reading the options, the CSV and its numbers, the guesses, and the exit codes.
+- That commas are refused just when every row has another separator, that digits which are kept apart
+  are never one number, and that a date followed by words alone is refused.
+- The line that names a guessed column, and that empty columns don't slow the guesses.
 - Reading the dates, pairing each with its row's number, how a period's label and value are written,
   and which rows a refusal names. test/periods.py compares whole answers with a model's.
 - That `--zeros` gives a whole file the same letters and stems as rows of 0 typed into it would.

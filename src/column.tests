@@ -304,6 +304,21 @@ test "each of README.md's limits is as it says, and so is the way around it" {
   expect summary("1,5\n2,5\n") == "Column 2: 1=5 2=5"
   expect summary("1,5\n2,5\n", Choices { separator: ';' }) == "Column 1: row 1=1,5 row 2=2,5"
 
+  short_row = "Time, s;Voltage, V\n0,5;1,25\n1,5\n"
+  expect summary(short_row) == "s;Voltage: 0=5;1 1=5"
+  expect summary(short_row, Choices { separator: ';' }) == "Voltage, V: 0,5=1,25 1,5="
+
+  invoices = "date,invoice,amount\n2026-01-05,1001,50\n"
+  expect summary(invoices) == "invoice: 2026-01-05=1001"
+  expect summary(invoices, Choices { values: "amount" }) == "amount: 2026-01-05=50"
+
+  expect read("3 900\n", Choices {}).series.values == [some(Integer.from_int(3900))]
+  expect summary("3;900\n") == "Column 2: 3=900"
+
+  subtotaled = "2026-03-09,5\n2026-03-09 0:00 Total,5\n"
+  expect summary(subtotaled, Choices { grouping: Grouping { unit: :day } })
+    == "Column 2: 2026-03-09=10"
+
   expect summary("shop,2026\nA,6\n") == "Column 2: shop=2026 A=6"
   expect summary("shop,2026\nA,6\n", Choices { has_header: true }) == "2026: A=6"
 
