@@ -23,6 +23,29 @@ fn not_replaced(name: Str) -> CommandResult {
   refusal(2, "'{name}' doesn't look like this tool's output; remove it or choose another name")
 }
 
+fn no_date_in(row: Int) -> Text {
+  "row {row} has no date such as 2026-03-09; mend it, or choose the dates' column with --label"
+}
+
+// Expects just these lines from --letters. `named` is the column that standard error says was
+// guessed, if any.
+fn expect_letters(options: Str, input: Str, named: Str?, lines: List<Text>) {
+  stderr = named.map(title => guessed(title)) else ""
+  with_tool(() => {
+    expect run_command("{options} --letters", input: input)
+      == CommandResult { stdout: lines.join("\n") + "\n", stderr }
+  })
+}
+
+// Expects the data to be refused, with nothing printed or saved.
+fn expect_refused(options: Str, input: Str, message: Str) {
+  with_tool(() => {
+    output = each("--letters", "-o out", "--letters -o out")
+    expect run_command("{options} {output}", input: input) == refusal(1, message)
+    expect read_file("out") is none
+  })
+}
+
 test "it reads a file or standard input" with scenarios {
   with_tool(() => {
     stitched = CommandResult { stdout: sales_letters, stderr: guessed("sales") }
@@ -53,62 +76,50 @@ const mistyped_sales = """
   """
 
 test "one typo doesn't change every other number" with scenarios {
-  with_tool(() => {
-    expect run_command("--letters {each("", "-o out")}", input: mistyped_sales) == refusal(
-      1,
-      "row 2 could be two different numbers; choose with --decimal point or --decimal comma",
-    )
-    expect read_file("out") is none
-  })
+  expect_refused(
+    "",
+    mistyped_sales,
+    "row 2 could be two different numbers; choose with --decimal point or --decimal comma",
+  )
 }
 
 test "--decimal says which mark is meant" with scenarios {
+  expect_letters("--decimal point", mistyped_sales, named: "sales", [
+    "J_JJJ",
+    "_ Feb (row 3): Fell flat on its face: “1,15” isn't a number.",
+  ])
+
+  thousands = "month\tsales\nJan\t1.200\nFeb\t950\nMar\t1.100\nApr\t1.150\nMay\t4.000\n"
+  expect_letters("--decimal comma", thousands, named: "sales", [
+    "JJJJO",
+    "O May (row 6): Startled by 4.000: anything over 1350 is an outlier here.",
+  ])
+
   with_tool(() => {
-    expect run_command("--letters --decimal point", input: mistyped_sales) == CommandResult {
-      stdout: "J_JJJ\n_ Feb (row 3): Fell flat on its face: “1,15” isn't a number.\n",
-      stderr: guessed("sales"),
-    }
-
-    thousands = "month\tsales\nJan\t1.200\nFeb\t950\nMar\t1.100\nApr\t1.150\nMay\t4.000\n"
-    expect run_command("--letters --decimal comma", input: thousands) == CommandResult {
-      stdout: "JJJJO\nO May (row 6): Startled by 4.000: anything over 1350 is an outlier here.\n",
-      stderr: guessed("sales"),
-    }
-
     expect run_command("sales.csv --decimal {each("dot", ".", "Point")}").exit_code == 2
   })
 }
 
 test "an accountant's zero is a zero" with scenarios {
   refunds = "month,refunds\nJan, $ 120.00 \nFeb, $ -   \nMar,$-\nApr,$0.00\nMay, $ 80.00 \nJun,-\nJul, $ (40.00)\n"
-  letters = """
-    JZZZJ_J
-    Z Feb (row 3): Dozed off: it's $ - for 3 rows running, Feb to Apr.
-    Z Mar (row 4): Dozed off: it's $- for 3 rows running, Feb to Apr.
-    Z Apr (row 5): Dozed off: it's $0.00 for 3 rows running, Feb to Apr.
-    _ Jun (row 7): Fell flat on its face: “-” isn't a number.
-
-    """
-
+  expect_letters("", refunds, named: "refunds", [
+    "JZZZJ_J",
+    "Z Feb (row 3): Dozed off: it's $ - for 3 rows running, Feb to Apr.",
+    "Z Mar (row 4): Dozed off: it's $- for 3 rows running, Feb to Apr.",
+    "Z Apr (row 5): Dozed off: it's $0.00 for 3 rows running, Feb to Apr.",
+    "_ Jun (row 7): Fell flat on its face: “-” isn't a number.",
+  ])
   with_tool(() => {
-    expect run_command("--letters", input: refunds)
-      == CommandResult { stdout: letters, stderr: guessed("refunds") }
     expect run_command("", input: refunds).stdout.contains(">$ -</text>")
   })
 }
 
 test "a spreadsheet's error in the first row leaves a dent" with scenarios {
-  letters = """
-    _J_J
-    _ Jan (row 1): Fell flat on its face: “#DIV/0!” isn't a number.
-    _ Mar (row 3): Fell flat on its face: “#REF!” isn't a number.
-
-    """
-
-  with_tool(() => {
-    expect run_command("--letters", input: "Jan,#DIV/0!\nFeb,5%\nMar,#REF!\nApr,7%\n")
-      == CommandResult { stdout: letters, stderr: guessed("Column 2") }
-  })
+  expect_letters("", "Jan,#DIV/0!\nFeb,5%\nMar,#REF!\nApr,7%\n", named: "Column 2", [
+    "_J_J",
+    "_ Jan (row 1): Fell flat on its face: “#DIV/0!” isn't a number.",
+    "_ Mar (row 3): Fell flat on its face: “#REF!” isn't a number.",
+  ])
 }
 
 test "it saves its output, but never over its input" with scenarios {
@@ -288,20 +299,14 @@ test "an export is stitched by month" with scenarios {
 
     """
 
-  letters = """
-    ZZZ__J
-    Z 2026-01 (2 rows): Dozed off: it's 0.3 for 3 months running, 2026-01 to 2026-03.
-    Z 2026-02 (1 row): Dozed off: it's 0.3 for 3 months running, 2026-01 to 2026-03.
-    Z 2026-03 (3 rows): Dozed off: it's 0.3 for 3 months running, 2026-01 to 2026-03.
-    _ 2026-04 (no rows): Fell flat on its face: nothing is dated then.
-    _ 2026-05 (3 rows): Fell flat on its face: row 7 has no number.
-
-    """
-
-  with_tool(() => {
-    expect run_command("--by month -c amount --letters", input: input)
-      == CommandResult { stdout: letters }
-  })
+  expect_letters("--by month -c amount", input, named: none, [
+    "ZZZ__J",
+    "Z 2026-01 (2 rows): Dozed off: it's 0.3 for 3 months running, 2026-01 to 2026-03.",
+    "Z 2026-02 (1 row): Dozed off: it's 0.3 for 3 months running, 2026-01 to 2026-03.",
+    "Z 2026-03 (3 rows): Dozed off: it's 0.3 for 3 months running, 2026-01 to 2026-03.",
+    "_ 2026-04 (no rows): Fell flat on its face: nothing is dated then.",
+    "_ 2026-05 (3 rows): Fell flat on its face: row 7 has no number.",
+  ])
 }
 
 test "a week runs on into the new year" with scenarios {
@@ -318,20 +323,14 @@ test "a week runs on into the new year" with scenarios {
 
     """
 
-  letters = """
-    JZZZ_JO
-    Z 2026-W52 (1 row): Dozed off: it's 5 for 3 weeks running, 2026-W52 to 2027-W01.
-    Z 2026-W53 (3 rows): Dozed off: it's 5 for 3 weeks running, 2026-W52 to 2027-W01.
-    Z 2027-W01 (1 row): Dozed off: it's 5 for 3 weeks running, 2026-W52 to 2027-W01.
-    _ 2027-W02 (no rows): Fell flat on its face: nothing is dated then.
-    O 2027-W04 (1 row): Startled by 3: anything under 3.125 is an outlier here.
-
-    """
-
-  with_tool(() => {
-    expect run_command("--by week --letters", input: input)
-      == CommandResult { stdout: letters, stderr: guessed("visits") }
-  })
+  expect_letters("--by week", input, named: "visits", [
+    "JZZZ_JO",
+    "Z 2026-W52 (1 row): Dozed off: it's 5 for 3 weeks running, 2026-W52 to 2027-W01.",
+    "Z 2026-W53 (3 rows): Dozed off: it's 5 for 3 weeks running, 2026-W52 to 2027-W01.",
+    "Z 2027-W01 (1 row): Dozed off: it's 5 for 3 weeks running, 2026-W52 to 2027-W01.",
+    "_ 2027-W02 (no rows): Fell flat on its face: nothing is dated then.",
+    "O 2027-W04 (1 row): Startled by 3: anything under 3.125 is an outlier here.",
+  ])
 }
 
 test "--dates says how to read a date whose year is last" with scenarios {
@@ -349,29 +348,11 @@ test "--dates says how to read a date whose year is last" with scenarios {
 
     """
 
-  letters = """
-    JJJJWJO
-    W 2024-03-01 (1 row): Skidded down to 115, after climbing from 100 (2024-02-26) to 130.
-    O 2024-03-03 (2 rows): Startled by 1200.5: anything over 151.25 is an outlier here.
-
-    """
-
-  with_tool(() => {
-    expect run_command("--by day --dates mdy --label date --letters", input: input)
-      == CommandResult { stdout: letters, stderr: guessed("amount") }
-  })
-}
-
-fn expect_refused(options: Str, input: Str, message: Str) {
-  with_tool(() => {
-    expect run_command("{options} {each("--letters", "-o out")}", input: input)
-      == refusal(1, message)
-    expect read_file("out") is none
-  })
-}
-
-fn no_date_in(row: Int) -> Text {
-  "row {row} has no date such as 2026-03-09; mend it, or choose the dates' column with --label"
+  expect_letters("--by day --dates mdy --label date", input, named: "amount", [
+    "JJJJWJO",
+    "W 2024-03-01 (1 row): Skidded down to 115, after climbing from 100 (2024-02-26) to 130.",
+    "O 2024-03-03 (2 rows): Startled by 1200.5: anything over 151.25 is an outlier here.",
+  ])
 }
 
 test "the order of a date is never guessed" with scenarios {
@@ -441,17 +422,11 @@ test "--average stitches each period's mean" with scenarios {
 
     """
 
-  letters = """
-    OJJJO
-    O 2025-Q1 (8 rows): Startled by -0,063: anything under 8,5 is an outlier here.
-    O 2026-Q1 (3 rows): Startled by 30,667: anything over 12,5 is an outlier here.
-
-    """
-
-  with_tool(() => {
-    expect run_command("--by quarter --average --dates dmy --letters", input: input)
-      == CommandResult { stdout: letters, stderr: guessed("Grad") }
-  })
+  expect_letters("--by quarter --average --dates dmy", input, named: "Grad", [
+    "OJJJO",
+    "O 2025-Q1 (8 rows): Startled by -0,063: anything under 8,5 is an outlier here.",
+    "O 2026-Q1 (3 rows): Startled by 30,667: anything over 12,5 is an outlier here.",
+  ])
 }
 
 test "--average needs --by" with scenarios {
@@ -463,21 +438,14 @@ test "--average needs --by" with scenarios {
   })
 }
 
-fn expect_letters(options: Str, input: Str, lines: List<Text>, title: Str = "amount") {
-  with_tool(() => {
-    expect run_command("{options} --letters", input: input)
-      == CommandResult { stdout: lines.join("\n") + "\n", stderr: guessed(title) }
-  })
-}
-
 test "with --zeros, a quiet day leaves no dent" with scenarios {
   input = "date,amount\n2026-03-06,30\n2026-03-02,40\n2026-03-04,25\n2026-03-04,10\n"
-  expect_letters("--by day --zeros", input, ["JJJJJ"])
+  expect_letters("--by day --zeros", input, named: "amount", ["JJJJJ"])
 }
 
 test "quiet weeks repeat" with scenarios {
   input = "date,amount\n2026-12-15,60\n2027-01-11,45\n2027-01-24,80\n"
-  expect_letters("--by week --zeros", input, [
+  expect_letters("--by week --zeros", input, named: "amount", [
     "JZZZJJ",
     "Z 2026-W52 (no rows): Dozed off: it's 0 for 3 weeks running, 2026-W52 to 2027-W01.",
     "Z 2026-W53 (no rows): Dozed off: it's 0 for 3 weeks running, 2026-W52 to 2027-W01.",
@@ -487,7 +455,7 @@ test "quiet weeks repeat" with scenarios {
 
 test "a quiet month may be an outlier" with scenarios {
   input = "date,amount\n2026-01-10,100\n2026-02-10,110\n2026-03-10,105\n2026-05-10,120\n"
-  expect_letters("--by month --zeros", input, [
+  expect_letters("--by month --zeros", input, named: "amount", [
     "JJJOJ",
     "O 2026-04 (no rows): Startled by 0: anything under 85 is an outlier here.",
   ])
@@ -504,18 +472,16 @@ test "a quiet quarter may start a trend, or reverse one" with scenarios {
 
     """
 
-  expect_letters(
-    "--by quarter --zeros --dates dmy",
-    input,
-    ["JJJJJWJ", "W 2026-Q2 (no rows): Skidded down to 0, after climbing from 0 (2025-Q2) to 3,5."],
-    title: "Betrag",
-  )
+  expect_letters("--by quarter --zeros --dates dmy", input, named: "Betrag", [
+    "JJJJJWJ",
+    "W 2026-Q2 (no rows): Skidded down to 0, after climbing from 0 (2025-Q2) to 3,5.",
+  ])
 }
 
 test "a quiet day equals one whose rows come to zero" with scenarios {
   (one, other) = each(("19.99", "-19.99"), ("-19.99", "19.99"), ("-0.00", "$ -"))
   input = "date,amount\n2026-03-02,40\n2026-03-04,{one}\n2026-03-04,{other}\n2026-03-06,30\n"
-  expect_letters("--by day --zeros", input, [
+  expect_letters("--by day --zeros", input, named: "amount", [
     "JZZZJ",
     "Z 2026-03-03 (no rows): Dozed off: it's 0 for 3 days running, 2026-03-03 to 2026-03-05.",
     "Z 2026-03-04 (2 rows): Dozed off: it's 0 for 3 days running, 2026-03-03 to 2026-03-05.",
@@ -526,7 +492,7 @@ test "a quiet day equals one whose rows come to zero" with scenarios {
 test "a day isn't quiet if it has a row with no number, even as its only one" with scenarios {
   cell = each("", "NA", "pending")
   input = "date,amount\n2026-03-02,40\n2026-03-04,{cell}\n2026-03-05,9\n2026-03-05,{cell}\n"
-  expect_letters("--by day --zeros", input, [
+  expect_letters("--by day --zeros", input, named: "amount", [
     "JJ__",
     "_ 2026-03-04 (1 row): Fell flat on its face: row 3 has no number.",
     "_ 2026-03-05 (2 rows): Fell flat on its face: row 5 has no number.",
@@ -606,24 +572,19 @@ test "a file with semicolons or tabs isn't split at its commas" with scenarios {
 
 test "a semicolon in quotes separates nothing" with scenarios {
   input = "\"red;big\",50\nred;small,60\nblue;big,900\nblue;small,55\nred;big,58\n"
-  with_tool(() => {
-    expect run_command("--letters", input: input) == CommandResult {
-      stdout: "JJOJJ\nO blue;big (row 3): Startled by 900: anything over 67.5 is an outlier here.\n",
-      stderr: guessed("Column 2"),
-    }
-  })
+  expect_letters("", input, named: "Column 2", [
+    "JJOJJ",
+    "O blue;big (row 3): Startled by 900: anything over 67.5 is an outlier here.",
+  ])
 }
 
-const months =
-  "shop,month,sales\nA,2026.01,50\nA,2026.02,60\nA,2026.03,900\nA,2026.04,55\nA,2026.05,58\n"
-
 test "the labels aren't totaled in place of the sales" with scenarios {
-  with_tool(() => {
-    expect run_command("--by month --label month --letters", input: months) == CommandResult {
-      stdout: "JJOJJ\nO 2026-03 (1 row): Startled by 900: anything over 67.5 is an outlier here.\n",
-      stderr: guessed("sales"),
-    }
-  })
+  input =
+    "shop,month,sales\nA,2026.01,50\nA,2026.02,60\nA,2026.03,900\nA,2026.04,55\nA,2026.05,58\n"
+  expect_letters("--by month --label month", input, named: "sales", [
+    "JJOJJ",
+    "O 2026-03 (1 row): Startled by 900: anything over 67.5 is an outlier here.",
+  ])
 }
 
 test "the letters don't let invoice numbers pass for amounts" with scenarios {
@@ -637,10 +598,7 @@ test "the letters don't let invoice numbers pass for amounts" with scenarios {
 
     """
 
-  with_tool(() => {
-    expect run_command("--by month --letters", input: input)
-      == CommandResult { stdout: "JJJJJ\n", stderr: guessed("invoice") }
-  })
+  expect_letters("--by month", input, named: "invoice", ["JJJJJ"])
 }
 
 test "a guess among several columns is named just when the letters don't have a title"
@@ -674,11 +632,11 @@ test "a guess among several columns is named just when the letters don't have a 
 test "two payments in one cell leave a dent" with scenarios {
   input = "date,amount\n2026-03-02,$   1 250\n2026-03-03,\"120\n130\"\n2026-03-04,1\u{a0}220\n"
     + "2026-03-05,1280\n2026-03-06,1210\n"
-  expect_letters("--by day", input, [
+  expect_letters("--by day", input, named: "amount", [
     "J_JJJ",
     "_ 2026-03-03 (1 row): Fell flat on its face: row 3 has no number.",
   ])
-  expect_letters("", input, [
+  expect_letters("", input, named: "amount", [
     "J_JJJ",
     "_ 2026-03-03 (row 3): Fell flat on its face: “120 130” isn't a number.",
   ])
