@@ -46,6 +46,8 @@ fn expect_refused(options: Str, input: Str, message: Str) {
   })
 }
 
+// ---- Input, options and exit codes ----
+
 test "it reads a file or standard input" with scenarios {
   with_tool(() => {
     stitched = CommandResult { stdout: sales_letters, stderr: guessed("sales") }
@@ -64,6 +66,119 @@ test "the options override each guess" with scenarios {
       == "JJJJ\n"
   })
 }
+
+test "each kind of failure has its exit code" with scenarios {
+  with_tool(() => {
+    expect run_command("sales.csv -c profit -o out")
+      == refusal(1, "there's no column 'profit'; the first row has: month, sales, cost")
+    expect read_file("out") is none
+    expect run_command("x") == refusal(2, "\"x\": no such file or folder")
+    expect run_command("sales.csv -o nowhere/out").exit_code == 3
+  })
+}
+
+test "a label can't send commands to the terminal" with scenarios {
+  with_tool(() => {
+    printed = run_command("--letters", input: "k,v\n\u{1b}[2J\u{202e},\nb,1\n").stdout
+    expect printed.contains("[2J")
+    expect not printed.contains("\u{1b}") and not printed.contains("\u{202e}")
+  })
+}
+
+// ---- Separators ----
+
+test "a file with semicolons or tabs isn't split at its commas" with scenarios {
+  (separator, input) = each(
+    ("semicolon", "Time, s;Voltage, V\n0,5;1,25\n1,0;1,31\n1,5;9,28\n2,0;1,22\n2,5;1,27\n"),
+    ("tab", "Jan\t1,200\nFeb\t1,300\t\n\nMar\t9,250\nApr\t1,150\nMay\t1,280\n"),
+    (
+      "tab",
+      "Monday, March 2, 2026\t1,200\nTuesday, March 3, 2026\t1,300\nWednesday, March 4, 2026\t9,250\n"
+        + "Thursday, March 5, 2026\t1,150\nFriday, March 6, 2026\t1,280\n",
+    ),
+  )
+
+  expect_refused(
+    "",
+    input,
+    "every row has a {separator}; choose with --separator {separator} or --separator comma",
+  )
+  with_tool(() => {
+    expect run_command("--letters --separator {separator}", input: input).stdout
+      .starts_with("JJOJJ\n")
+  })
+}
+
+test "a semicolon in quotes separates nothing" with scenarios {
+  input = "\"red;big\",50\nred;small,60\nblue;big,900\nblue;small,55\nred;big,58\n"
+  expect_letters("", input, named: "Column 2", [
+    "JJOJJ",
+    "O blue;big (row 3): Startled by 900: anything over 67.5 is an outlier here.",
+  ])
+}
+
+// ---- The header and the columns ----
+
+test "a spreadsheet's error in the first row leaves a dent" with scenarios {
+  expect_letters("", "Jan,#DIV/0!\nFeb,5%\nMar,#REF!\nApr,7%\n", named: "Column 2", [
+    "_J_J",
+    "_ Jan (row 1): Fell flat on its face: “#DIV/0!” isn't a number.",
+    "_ Mar (row 3): Fell flat on its face: “#REF!” isn't a number.",
+  ])
+}
+
+test "the labels aren't totaled in place of the sales" with scenarios {
+  input =
+    "shop,month,sales\nA,2026.01,50\nA,2026.02,60\nA,2026.03,900\nA,2026.04,55\nA,2026.05,58\n"
+  expect_letters("--by month --label month", input, named: "sales", [
+    "JJOJJ",
+    "O 2026-03 (1 row): Startled by 900: anything over 67.5 is an outlier here.",
+  ])
+}
+
+test "the letters don't let invoice numbers pass for amounts" with scenarios {
+  input = """
+    date,invoice,amount
+    2026-01-05,1001,50
+    2026-02-05,1002,60
+    2026-03-05,1003,900
+    2026-04-05,1004,55
+    2026-05-05,1005,58
+
+    """
+
+  expect_letters("--by month", input, named: "invoice", ["JJJJJ"])
+}
+
+test "a guess among several columns is named just when the letters don't have a title"
+    with scenarios {
+  (input, title, has_several) = each(
+    ("k,v\n2026-01,5\n", "v", true),
+    ("2026-01,5\n", "Column 2", true),
+    ("k,\" net\n\u{1b}é \"\n2026-01,5\n", "net \u{fffd}é", true),
+    ("v\n5\n", "v", false),
+  )
+
+  (by, column) = if has_several { (each("", "--by year"), "2") } else { ("", "1") }
+  (is_letters, is_chosen) = (each(true, false), each(true, false))
+  options = [
+    by,
+    each("", "-o out"),
+    if is_letters { "--letters" } else { "" },
+    if is_chosen { "--column {column}" } else { "" },
+  ].join(" ")
+
+  with_tool(() => {
+    outcome = run_command(options, input: input)
+    is_named = is_letters and has_several and not is_chosen
+    expect outcome.exit_code == 0 and outcome.stderr == if is_named { guessed(title) } else { "" }
+
+    written = read_file("out") else outcome.stdout
+    expect if is_letters { written == "J\n" } else { written.contains("<title>{title}</title>") }
+  })
+}
+
+// ---- Numbers ----
 
 const mistyped_sales = """
   month,sales
@@ -114,13 +229,294 @@ test "an accountant's zero is a zero" with scenarios {
   })
 }
 
-test "a spreadsheet's error in the first row leaves a dent" with scenarios {
-  expect_letters("", "Jan,#DIV/0!\nFeb,5%\nMar,#REF!\nApr,7%\n", named: "Column 2", [
-    "_J_J",
-    "_ Jan (row 1): Fell flat on its face: “#DIV/0!” isn't a number.",
-    "_ Mar (row 3): Fell flat on its face: “#REF!” isn't a number.",
+test "two payments in one cell leave a dent" with scenarios {
+  input = "date,amount\n2026-03-02,$   1 250\n2026-03-03,\"120\n130\"\n2026-03-04,1\u{a0}220\n"
+    + "2026-03-05,1280\n2026-03-06,1210\n"
+  expect_letters("--by day", input, named: "amount", [
+    "J_JJJ",
+    "_ 2026-03-03 (1 row): Fell flat on its face: row 3 has no number.",
+  ])
+  expect_letters("", input, named: "amount", [
+    "J_JJJ",
+    "_ 2026-03-03 (row 3): Fell flat on its face: “120 130” isn't a number.",
   ])
 }
+
+test "columns that are lined up, and rows that end in CR under an LF, aren't run together"
+    with scenarios {
+  input = each(
+    "day  sales\n1    100\n2    110\n3    900\n4    105\n5    120\n",
+    "sales\n100\r110\r900\r105\r120\r",
+  )
+  expect_refused("", input, "no column is mostly numbers; choose one with --column")
+}
+
+// ---- Dates ----
+
+test "--by and --dates take only their own words, and --dates needs --by" with scenarios {
+  with_tool(() => {
+    options = each("--by hour", "--by Month", "--by months", "--by day --dates ymd")
+    expect run_command("sales.csv {options}").exit_code == 2
+
+    alone = run_command("sales.csv --dates dmy")
+    expect alone.exit_code == 2 and alone.stderr.contains("--dates needs --by")
+  })
+}
+
+test "--dates says how to read a date whose year is last" with scenarios {
+  input = """
+    customer,date,amount
+    Ann,2/26/2024,100
+    Bo,2/27/2024 9:30 AM,110
+    Ann,2/28/2024,120
+    Cy,2/29/2024,150
+    Bo,02/29/2024,(20)
+    Ann,3/1/2024,115
+    Cy,2024-03-02,105
+    Bo,3/3/2024,"1,000.50"
+    Ann,3/3/2024,200
+
+    """
+
+  expect_letters("--by day --dates mdy --label date", input, named: "amount", [
+    "JJJJWJO",
+    "W 2024-03-01 (1 row): Skidded down to 115, after climbing from 100 (2024-02-26) to 130.",
+    "O 2024-03-03 (2 rows): Startled by 1200.5: anything over 151.25 is an outlier here.",
+  ])
+}
+
+test "the order of a date is never guessed" with scenarios {
+  expect_refused(
+    "--by year",
+    "date,sales\n13/01/2026,5\n14/01/2026,6\n",
+    "row 2 has a date with its year last; give its order with --dates dmy or --dates mdy",
+  )
+}
+
+test "a date in the other order is refused" with scenarios {
+  expect_refused(
+    "--by year --dates mdy",
+    "date,sales\n12/01/2026,5\n13/01/2026,6\n",
+    "row 3 has a date that isn't in the calendar; mend it, or check --dates and --label",
+  )
+}
+
+test "the first row with no date refuses the file" with scenarios {
+  (unit, input, row) = each(
+    ("month", "date,sales\n2026-02-28,5\n2026-02-29,6\nTotal,11\n", 3),
+    ("month", "date,sales\n2026-02-28,5\n\n,\n3/9/2026,6\n", 4),
+    ("month", "date,sales\n3/9/26,5\n", 2),
+    ("year", "5\n6\n", 1),
+    ("day", "2026-03-09,5\n2026-03,6\n", 2),
+    ("week", "2026-03-09,5\n2026-03,6\n", 2),
+  )
+
+  expect_refused("--by {unit}", input, no_date_in(row))
+}
+
+test "a subtotal isn't counted as an order" with scenarios {
+  input =
+    "date,amount\n2026-03-09 9:30 AM,5\n2026-03-09T14:00,6\n2026-03-09 Total,11\n2026-03-10,12\n"
+  expect_refused("--by day", input, no_date_in(4))
+}
+
+test "a mistyped year is refused" with scenarios {
+  expect_refused(
+    "--by day",
+    "date,sales\n2026-01-01,5\n2026-01-02,6\n2062-01-03,7\n2026-01-04,8\n",
+    "there are over 10000 periods from row 2 to row 4; is a date's year mistyped?",
+  )
+}
+
+// ---- Totals and averages ----
+
+test "an export is stitched by month" with scenarios {
+  input = """
+    date,order,amount
+    2026-03-31,1,$0.15
+    2026-01-05,2,$0.10
+    2026-05-20,3,$9.00
+    2026-02-01,4,$0.30
+    2026-01-31,5,$0.20
+    2026-05-30,6,
+    2026-05-02,7,oops
+    2026-03-01,8,$0.15
+    2026-03-01,9,$ -
+    2026-06,10,$0.30
+
+    """
+
+  expect_letters("--by month -c amount", input, named: none, [
+    "ZZZ__J",
+    "Z 2026-01 (2 rows): Dozed off: it's 0.3 for 3 months running, 2026-01 to 2026-03.",
+    "Z 2026-02 (1 row): Dozed off: it's 0.3 for 3 months running, 2026-01 to 2026-03.",
+    "Z 2026-03 (3 rows): Dozed off: it's 0.3 for 3 months running, 2026-01 to 2026-03.",
+    "_ 2026-04 (no rows): Fell flat on its face: nothing is dated then.",
+    "_ 2026-05 (3 rows): Fell flat on its face: row 7 has no number.",
+  ])
+}
+
+test "a week runs on into the new year" with scenarios {
+  input = """
+    when,visits
+    2026-12-20T23:59:59-05:00,4
+    2026-12-21 00:00,5
+    2026-12-28,2
+    2027/1/1,2
+    2027.01.03,1
+    2027-01-04,5
+    2027-01-18,6
+    2027-01-25,3
+
+    """
+
+  expect_letters("--by week", input, named: "visits", [
+    "JZZZ_JO",
+    "Z 2026-W52 (1 row): Dozed off: it's 5 for 3 weeks running, 2026-W52 to 2027-W01.",
+    "Z 2026-W53 (3 rows): Dozed off: it's 5 for 3 weeks running, 2026-W52 to 2027-W01.",
+    "Z 2027-W01 (1 row): Dozed off: it's 5 for 3 weeks running, 2026-W52 to 2027-W01.",
+    "_ 2027-W02 (no rows): Fell flat on its face: nothing is dated then.",
+    "O 2027-W04 (1 row): Startled by 3: anything under 3.125 is an outlier here.",
+  ])
+}
+
+test "--average stitches each period's mean" with scenarios {
+  input = """
+    Datum;Grad
+    31.03.2025;-0,5
+    01.02.2025;0
+    02.02.2025;0
+    03.02.2025;0
+    04.02.2025;0
+    05.02.2025;0
+    06.02.2025;0
+    07.02.2025;0
+    01.04.2025;10,50
+    01.07.2025;11
+    01.10.2025;10
+    01.01.2026;30
+    02.01.2026;30
+    03.01.2026;32
+
+    """
+
+  expect_letters("--by quarter --average --dates dmy", input, named: "Grad", [
+    "OJJJO",
+    "O 2025-Q1 (8 rows): Startled by -0,063: anything under 8,5 is an outlier here.",
+    "O 2026-Q1 (3 rows): Startled by 30,667: anything over 12,5 is an outlier here.",
+  ])
+}
+
+test "--average needs --by" with scenarios {
+  with_tool(() => {
+    alone = run_command("--average --letters", input: "date,sales\n2026-01-01,5\n")
+    expect alone.exit_code == 2
+      and alone.stdout == ""
+      and alone.stderr.contains("--average needs --by")
+  })
+}
+
+// ---- Quiet periods, with --zeros ----
+
+test "with --zeros, a quiet day leaves no dent" with scenarios {
+  input = "date,amount\n2026-03-06,30\n2026-03-02,40\n2026-03-04,25\n2026-03-04,10\n"
+  expect_letters("--by day --zeros", input, named: "amount", ["JJJJJ"])
+}
+
+test "quiet weeks repeat" with scenarios {
+  input = "date,amount\n2026-12-15,60\n2027-01-11,45\n2027-01-24,80\n"
+  expect_letters("--by week --zeros", input, named: "amount", [
+    "JZZZJJ",
+    "Z 2026-W52 (no rows): Dozed off: it's 0 for 3 weeks running, 2026-W52 to 2027-W01.",
+    "Z 2026-W53 (no rows): Dozed off: it's 0 for 3 weeks running, 2026-W52 to 2027-W01.",
+    "Z 2027-W01 (no rows): Dozed off: it's 0 for 3 weeks running, 2026-W52 to 2027-W01.",
+  ])
+}
+
+test "a quiet month may be an outlier" with scenarios {
+  input = "date,amount\n2026-01-10,100\n2026-02-10,110\n2026-03-10,105\n2026-05-10,120\n"
+  expect_letters("--by month --zeros", input, named: "amount", [
+    "JJJOJ",
+    "O 2026-04 (no rows): Startled by 0: anything under 85 is an outlier here.",
+  ])
+}
+
+test "a quiet quarter may start a trend, or reverse one" with scenarios {
+  input = """
+    Datum;Betrag
+    01.02.2025;0,50
+    01.08.2025;1,50
+    01.11.2025;2,50
+    01.02.2026;3,50
+    01.08.2026;-1
+
+    """
+
+  expect_letters("--by quarter --zeros --dates dmy", input, named: "Betrag", [
+    "JJJJJWJ",
+    "W 2026-Q2 (no rows): Skidded down to 0, after climbing from 0 (2025-Q2) to 3,5.",
+  ])
+}
+
+test "a quiet day equals one whose rows come to zero" with scenarios {
+  (one, other) = each(("19.99", "-19.99"), ("-19.99", "19.99"), ("-0.00", "$ -"))
+  input = "date,amount\n2026-03-02,40\n2026-03-04,{one}\n2026-03-04,{other}\n2026-03-06,30\n"
+  expect_letters("--by day --zeros", input, named: "amount", [
+    "JZZZJ",
+    "Z 2026-03-03 (no rows): Dozed off: it's 0 for 3 days running, 2026-03-03 to 2026-03-05.",
+    "Z 2026-03-04 (2 rows): Dozed off: it's 0 for 3 days running, 2026-03-03 to 2026-03-05.",
+    "Z 2026-03-05 (no rows): Dozed off: it's 0 for 3 days running, 2026-03-03 to 2026-03-05.",
+  ])
+}
+
+test "a day isn't quiet if it has a row with no number, even as its only one" with scenarios {
+  cell = each("", "NA", "pending")
+  input = "date,amount\n2026-03-02,40\n2026-03-04,{cell}\n2026-03-05,9\n2026-03-05,{cell}\n"
+  expect_letters("--by day --zeros", input, named: "amount", [
+    "JJ__",
+    "_ 2026-03-04 (1 row): Fell flat on its face: row 3 has no number.",
+    "_ 2026-03-05 (2 rows): Fell flat on its face: row 5 has no number.",
+  ])
+}
+
+test "the picture shows a quiet day as 0, and counts it as a total but not as a row"
+    with scenarios {
+  with_tool(() => {
+    svg = run_command("--by day --zeros", input: "2026-03-02,40.25\n2026-03-04,30\n").stdout
+    expect svg.contains("<title>2026-03-03: 0</title>") and svg.contains(">0</text>")
+    expect svg.contains(">3 daily totals from 2 rows, 0 mishaps<")
+  })
+}
+
+test "--zeros refuses the same files" with scenarios {
+  rows = each(
+    "",
+    "2026-01-01,5\nTotal,5\n",
+    "3/9/2026,5\n",
+    "2026-01-01,5\n2062-01-01,6\n",
+    "2026-01-01,\n2026-01-09,\n",
+  )
+  with_tool(() => {
+    outcome = run_command("--by day --zeros", input: "date,amount\n{rows}")
+    expect outcome.exit_code == 1
+    expect outcome == run_command("--by day", input: "date,amount\n{rows}")
+  })
+}
+
+test "--zeros needs --by, and doesn't go with --average" with scenarios {
+  (options, message) = each(
+    ("--zeros", "--zeros needs --by"),
+    ("--by day --zeros --average", "--zeros goes with --by, but not with --average"),
+    ("--zeros --average", "--zeros goes with --by, but not with --average"),
+  )
+
+  with_tool(() => {
+    expect run_command("{options} --letters", input: "date,amount\n2026-03-02,40\n")
+      == refusal(2, "{message} (see --help)")
+  })
+}
+
+// ---- Saving ----
 
 test "it saves its output, but never over its input" with scenarios {
   with_tool(() => {
@@ -265,276 +661,7 @@ test "whatever the tool saves, it can replace" (rows: List<(Text, i8?)>) with sc
   })
 }
 
-test "each kind of failure has its exit code" with scenarios {
-  with_tool(() => {
-    expect run_command("sales.csv -c profit -o out")
-      == refusal(1, "there's no column 'profit'; the first row has: month, sales, cost")
-    expect read_file("out") is none
-    expect run_command("x") == refusal(2, "\"x\": no such file or folder")
-    expect run_command("sales.csv -o nowhere/out").exit_code == 3
-  })
-}
-
-test "a label can't send commands to the terminal" with scenarios {
-  with_tool(() => {
-    printed = run_command("--letters", input: "k,v\n\u{1b}[2J\u{202e},\nb,1\n").stdout
-    expect printed.contains("[2J")
-    expect not printed.contains("\u{1b}") and not printed.contains("\u{202e}")
-  })
-}
-
-test "an export is stitched by month" with scenarios {
-  input = """
-    date,order,amount
-    2026-03-31,1,$0.15
-    2026-01-05,2,$0.10
-    2026-05-20,3,$9.00
-    2026-02-01,4,$0.30
-    2026-01-31,5,$0.20
-    2026-05-30,6,
-    2026-05-02,7,oops
-    2026-03-01,8,$0.15
-    2026-03-01,9,$ -
-    2026-06,10,$0.30
-
-    """
-
-  expect_letters("--by month -c amount", input, named: none, [
-    "ZZZ__J",
-    "Z 2026-01 (2 rows): Dozed off: it's 0.3 for 3 months running, 2026-01 to 2026-03.",
-    "Z 2026-02 (1 row): Dozed off: it's 0.3 for 3 months running, 2026-01 to 2026-03.",
-    "Z 2026-03 (3 rows): Dozed off: it's 0.3 for 3 months running, 2026-01 to 2026-03.",
-    "_ 2026-04 (no rows): Fell flat on its face: nothing is dated then.",
-    "_ 2026-05 (3 rows): Fell flat on its face: row 7 has no number.",
-  ])
-}
-
-test "a week runs on into the new year" with scenarios {
-  input = """
-    when,visits
-    2026-12-20T23:59:59-05:00,4
-    2026-12-21 00:00,5
-    2026-12-28,2
-    2027/1/1,2
-    2027.01.03,1
-    2027-01-04,5
-    2027-01-18,6
-    2027-01-25,3
-
-    """
-
-  expect_letters("--by week", input, named: "visits", [
-    "JZZZ_JO",
-    "Z 2026-W52 (1 row): Dozed off: it's 5 for 3 weeks running, 2026-W52 to 2027-W01.",
-    "Z 2026-W53 (3 rows): Dozed off: it's 5 for 3 weeks running, 2026-W52 to 2027-W01.",
-    "Z 2027-W01 (1 row): Dozed off: it's 5 for 3 weeks running, 2026-W52 to 2027-W01.",
-    "_ 2027-W02 (no rows): Fell flat on its face: nothing is dated then.",
-    "O 2027-W04 (1 row): Startled by 3: anything under 3.125 is an outlier here.",
-  ])
-}
-
-test "--dates says how to read a date whose year is last" with scenarios {
-  input = """
-    customer,date,amount
-    Ann,2/26/2024,100
-    Bo,2/27/2024 9:30 AM,110
-    Ann,2/28/2024,120
-    Cy,2/29/2024,150
-    Bo,02/29/2024,(20)
-    Ann,3/1/2024,115
-    Cy,2024-03-02,105
-    Bo,3/3/2024,"1,000.50"
-    Ann,3/3/2024,200
-
-    """
-
-  expect_letters("--by day --dates mdy --label date", input, named: "amount", [
-    "JJJJWJO",
-    "W 2024-03-01 (1 row): Skidded down to 115, after climbing from 100 (2024-02-26) to 130.",
-    "O 2024-03-03 (2 rows): Startled by 1200.5: anything over 151.25 is an outlier here.",
-  ])
-}
-
-test "the order of a date is never guessed" with scenarios {
-  expect_refused(
-    "--by year",
-    "date,sales\n13/01/2026,5\n14/01/2026,6\n",
-    "row 2 has a date with its year last; give its order with --dates dmy or --dates mdy",
-  )
-}
-
-test "a date in the other order is refused" with scenarios {
-  expect_refused(
-    "--by year --dates mdy",
-    "date,sales\n12/01/2026,5\n13/01/2026,6\n",
-    "row 3 has a date that isn't in the calendar; mend it, or check --dates and --label",
-  )
-}
-
-test "the first row with no date refuses the file" with scenarios {
-  (unit, input, row) = each(
-    ("month", "date,sales\n2026-02-28,5\n2026-02-29,6\nTotal,11\n", 3),
-    ("month", "date,sales\n2026-02-28,5\n\n,\n3/9/2026,6\n", 4),
-    ("month", "date,sales\n3/9/26,5\n", 2),
-    ("year", "5\n6\n", 1),
-    ("day", "2026-03-09,5\n2026-03,6\n", 2),
-    ("week", "2026-03-09,5\n2026-03,6\n", 2),
-  )
-
-  expect_refused("--by {unit}", input, no_date_in(row))
-}
-
-test "a mistyped year is refused" with scenarios {
-  expect_refused(
-    "--by day",
-    "date,sales\n2026-01-01,5\n2026-01-02,6\n2062-01-03,7\n2026-01-04,8\n",
-    "there are over 10000 periods from row 2 to row 4; is a date's year mistyped?",
-  )
-}
-
-test "--by and --dates take only their own words, and --dates needs --by" with scenarios {
-  with_tool(() => {
-    options = each("--by hour", "--by Month", "--by months", "--by day --dates ymd")
-    expect run_command("sales.csv {options}").exit_code == 2
-
-    alone = run_command("sales.csv --dates dmy")
-    expect alone.exit_code == 2 and alone.stderr.contains("--dates needs --by")
-  })
-}
-
-test "--average stitches each period's mean" with scenarios {
-  input = """
-    Datum;Grad
-    31.03.2025;-0,5
-    01.02.2025;0
-    02.02.2025;0
-    03.02.2025;0
-    04.02.2025;0
-    05.02.2025;0
-    06.02.2025;0
-    07.02.2025;0
-    01.04.2025;10,50
-    01.07.2025;11
-    01.10.2025;10
-    01.01.2026;30
-    02.01.2026;30
-    03.01.2026;32
-
-    """
-
-  expect_letters("--by quarter --average --dates dmy", input, named: "Grad", [
-    "OJJJO",
-    "O 2025-Q1 (8 rows): Startled by -0,063: anything under 8,5 is an outlier here.",
-    "O 2026-Q1 (3 rows): Startled by 30,667: anything over 12,5 is an outlier here.",
-  ])
-}
-
-test "--average needs --by" with scenarios {
-  with_tool(() => {
-    alone = run_command("--average --letters", input: "date,sales\n2026-01-01,5\n")
-    expect alone.exit_code == 2
-      and alone.stdout == ""
-      and alone.stderr.contains("--average needs --by")
-  })
-}
-
-test "with --zeros, a quiet day leaves no dent" with scenarios {
-  input = "date,amount\n2026-03-06,30\n2026-03-02,40\n2026-03-04,25\n2026-03-04,10\n"
-  expect_letters("--by day --zeros", input, named: "amount", ["JJJJJ"])
-}
-
-test "quiet weeks repeat" with scenarios {
-  input = "date,amount\n2026-12-15,60\n2027-01-11,45\n2027-01-24,80\n"
-  expect_letters("--by week --zeros", input, named: "amount", [
-    "JZZZJJ",
-    "Z 2026-W52 (no rows): Dozed off: it's 0 for 3 weeks running, 2026-W52 to 2027-W01.",
-    "Z 2026-W53 (no rows): Dozed off: it's 0 for 3 weeks running, 2026-W52 to 2027-W01.",
-    "Z 2027-W01 (no rows): Dozed off: it's 0 for 3 weeks running, 2026-W52 to 2027-W01.",
-  ])
-}
-
-test "a quiet month may be an outlier" with scenarios {
-  input = "date,amount\n2026-01-10,100\n2026-02-10,110\n2026-03-10,105\n2026-05-10,120\n"
-  expect_letters("--by month --zeros", input, named: "amount", [
-    "JJJOJ",
-    "O 2026-04 (no rows): Startled by 0: anything under 85 is an outlier here.",
-  ])
-}
-
-test "a quiet quarter may start a trend, or reverse one" with scenarios {
-  input = """
-    Datum;Betrag
-    01.02.2025;0,50
-    01.08.2025;1,50
-    01.11.2025;2,50
-    01.02.2026;3,50
-    01.08.2026;-1
-
-    """
-
-  expect_letters("--by quarter --zeros --dates dmy", input, named: "Betrag", [
-    "JJJJJWJ",
-    "W 2026-Q2 (no rows): Skidded down to 0, after climbing from 0 (2025-Q2) to 3,5.",
-  ])
-}
-
-test "a quiet day equals one whose rows come to zero" with scenarios {
-  (one, other) = each(("19.99", "-19.99"), ("-19.99", "19.99"), ("-0.00", "$ -"))
-  input = "date,amount\n2026-03-02,40\n2026-03-04,{one}\n2026-03-04,{other}\n2026-03-06,30\n"
-  expect_letters("--by day --zeros", input, named: "amount", [
-    "JZZZJ",
-    "Z 2026-03-03 (no rows): Dozed off: it's 0 for 3 days running, 2026-03-03 to 2026-03-05.",
-    "Z 2026-03-04 (2 rows): Dozed off: it's 0 for 3 days running, 2026-03-03 to 2026-03-05.",
-    "Z 2026-03-05 (no rows): Dozed off: it's 0 for 3 days running, 2026-03-03 to 2026-03-05.",
-  ])
-}
-
-test "a day isn't quiet if it has a row with no number, even as its only one" with scenarios {
-  cell = each("", "NA", "pending")
-  input = "date,amount\n2026-03-02,40\n2026-03-04,{cell}\n2026-03-05,9\n2026-03-05,{cell}\n"
-  expect_letters("--by day --zeros", input, named: "amount", [
-    "JJ__",
-    "_ 2026-03-04 (1 row): Fell flat on its face: row 3 has no number.",
-    "_ 2026-03-05 (2 rows): Fell flat on its face: row 5 has no number.",
-  ])
-}
-
-test "the picture shows a quiet day as 0, and counts it as a total but not as a row"
-    with scenarios {
-  with_tool(() => {
-    svg = run_command("--by day --zeros", input: "2026-03-02,40.25\n2026-03-04,30\n").stdout
-    expect svg.contains("<title>2026-03-03: 0</title>") and svg.contains(">0</text>")
-    expect svg.contains(">3 daily totals from 2 rows, 0 mishaps<")
-  })
-}
-
-test "--zeros refuses the same files" with scenarios {
-  rows = each(
-    "",
-    "2026-01-01,5\nTotal,5\n",
-    "3/9/2026,5\n",
-    "2026-01-01,5\n2062-01-01,6\n",
-    "2026-01-01,\n2026-01-09,\n",
-  )
-  with_tool(() => {
-    outcome = run_command("--by day --zeros", input: "date,amount\n{rows}")
-    expect outcome.exit_code == 1
-    expect outcome == run_command("--by day", input: "date,amount\n{rows}")
-  })
-}
-
-test "--zeros needs --by, and doesn't go with --average" with scenarios {
-  (options, message) = each(
-    ("--zeros", "--zeros needs --by"),
-    ("--by day --zeros --average", "--zeros goes with --by, but not with --average"),
-    ("--zeros --average", "--zeros goes with --by, but not with --average"),
-  )
-
-  with_tool(() => {
-    expect run_command("{options} --letters", input: "date,amount\n2026-03-02,40\n")
-      == refusal(2, "{message} (see --help)")
-  })
-}
+// ---- README.md's examples ----
 
 const readme: Str = embed "../README.md"
 const orders: Str = embed "../examples/orders.csv"
@@ -546,113 +673,4 @@ test "README.md's export is stitched as it says" with scenarios {
     expect printed.starts_with("{letters}\n")
     expect readme.contains(printed.lines().map(line => "    {line}\n").join(""))
   })
-}
-
-test "a file with semicolons or tabs isn't split at its commas" with scenarios {
-  (separator, input) = each(
-    ("semicolon", "Time, s;Voltage, V\n0,5;1,25\n1,0;1,31\n1,5;9,28\n2,0;1,22\n2,5;1,27\n"),
-    ("tab", "Jan\t1,200\nFeb\t1,300\t\n\nMar\t9,250\nApr\t1,150\nMay\t1,280\n"),
-    (
-      "tab",
-      "Monday, March 2, 2026\t1,200\nTuesday, March 3, 2026\t1,300\nWednesday, March 4, 2026\t9,250\n"
-        + "Thursday, March 5, 2026\t1,150\nFriday, March 6, 2026\t1,280\n",
-    ),
-  )
-
-  expect_refused(
-    "",
-    input,
-    "every row has a {separator}; choose with --separator {separator} or --separator comma",
-  )
-  with_tool(() => {
-    expect run_command("--letters --separator {separator}", input: input).stdout
-      .starts_with("JJOJJ\n")
-  })
-}
-
-test "a semicolon in quotes separates nothing" with scenarios {
-  input = "\"red;big\",50\nred;small,60\nblue;big,900\nblue;small,55\nred;big,58\n"
-  expect_letters("", input, named: "Column 2", [
-    "JJOJJ",
-    "O blue;big (row 3): Startled by 900: anything over 67.5 is an outlier here.",
-  ])
-}
-
-test "the labels aren't totaled in place of the sales" with scenarios {
-  input =
-    "shop,month,sales\nA,2026.01,50\nA,2026.02,60\nA,2026.03,900\nA,2026.04,55\nA,2026.05,58\n"
-  expect_letters("--by month --label month", input, named: "sales", [
-    "JJOJJ",
-    "O 2026-03 (1 row): Startled by 900: anything over 67.5 is an outlier here.",
-  ])
-}
-
-test "the letters don't let invoice numbers pass for amounts" with scenarios {
-  input = """
-    date,invoice,amount
-    2026-01-05,1001,50
-    2026-02-05,1002,60
-    2026-03-05,1003,900
-    2026-04-05,1004,55
-    2026-05-05,1005,58
-
-    """
-
-  expect_letters("--by month", input, named: "invoice", ["JJJJJ"])
-}
-
-test "a guess among several columns is named just when the letters don't have a title"
-    with scenarios {
-  (input, title, has_several) = each(
-    ("k,v\n2026-01,5\n", "v", true),
-    ("2026-01,5\n", "Column 2", true),
-    ("k,\" net\n\u{1b}é \"\n2026-01,5\n", "net \u{fffd}é", true),
-    ("v\n5\n", "v", false),
-  )
-
-  (by, column) = if has_several { (each("", "--by year"), "2") } else { ("", "1") }
-  (is_letters, is_chosen) = (each(true, false), each(true, false))
-  options = [
-    by,
-    each("", "-o out"),
-    if is_letters { "--letters" } else { "" },
-    if is_chosen { "--column {column}" } else { "" },
-  ].join(" ")
-
-  with_tool(() => {
-    outcome = run_command(options, input: input)
-    is_named = is_letters and has_several and not is_chosen
-    expect outcome.exit_code == 0 and outcome.stderr == if is_named { guessed(title) } else { "" }
-
-    written = read_file("out") else outcome.stdout
-    expect if is_letters { written == "J\n" } else { written.contains("<title>{title}</title>") }
-  })
-}
-
-test "two payments in one cell leave a dent" with scenarios {
-  input = "date,amount\n2026-03-02,$   1 250\n2026-03-03,\"120\n130\"\n2026-03-04,1\u{a0}220\n"
-    + "2026-03-05,1280\n2026-03-06,1210\n"
-  expect_letters("--by day", input, named: "amount", [
-    "J_JJJ",
-    "_ 2026-03-03 (1 row): Fell flat on its face: row 3 has no number.",
-  ])
-  expect_letters("", input, named: "amount", [
-    "J_JJJ",
-    "_ 2026-03-03 (row 3): Fell flat on its face: “120 130” isn't a number.",
-  ])
-}
-
-test "columns that are lined up, and rows that end in CR under an LF, aren't run together"
-    with scenarios {
-  input = each(
-    "day  sales\n1    100\n2    110\n3    900\n4    105\n5    120\n",
-    "sales\n100\r110\r900\r105\r120\r",
-  )
-  expect_refused("", input, "no column is mostly numbers; choose one with --column")
-}
-
-test "a subtotal isn't counted as an order" with scenarios {
-  input =
-    "date,amount\n2026-03-09 9:30 AM,5\n2026-03-09T14:00,6\n2026-03-09 Total,11\n2026-03-10,12\n"
-  expect_refused("--by day", input, no_date_in(4))
 }
