@@ -57,6 +57,17 @@ test "it reads a file or standard input" with scenarios {
   })
 }
 
+test "a lone column's rows are called by their numbers" with scenarios {
+  expect_letters("", "10\n12\n14\n16\n16\n16\n18\n90\n20\n", named: none, [
+    "JJJZZZJOW",
+    "Z row 4: Dozed off: it's 16 for 3 rows running, row 4 to row 6.",
+    "Z row 5: Dozed off: it's 16 for 3 rows running, row 4 to row 6.",
+    "Z row 6: Dozed off: it's 16 for 3 rows running, row 4 to row 6.",
+    "O row 8: Startled by 90: anything over 24 is an outlier here.",
+    "W row 9: Skidded down to 20, after climbing from 10 (row 1) to 90.",
+  ])
+}
+
 test "the options override each guess" with scenarios {
   with_tool(() => {
     expect run_command("--letters sales.csv -c cost").stdout == "JJJ\n"
@@ -85,7 +96,7 @@ test "a label can't send commands to the terminal" with scenarios {
   })
 }
 
-// ---- Separators ----
+// ---- Separators and lines ----
 
 test "a file with semicolons or tabs isn't split at its commas" with scenarios {
   (separator, input) = each(
@@ -117,7 +128,41 @@ test "a semicolon in quotes separates nothing" with scenarios {
   ])
 }
 
+test "a blank line inside a lone column leaves a dent, and one after it doesn't" with scenarios {
+  expect_letters("", "\u{feff}rain\r\n4\r\n\r\n6\r\n\r\n", named: none, [
+    "J_J",
+    "_ row 3: Fell flat on its face: the value is missing.",
+  ])
+}
+
 // ---- The header and the columns ----
+
+test "NA names a column if EU names another" with scenarios {
+  expect_letters("", "month,NA,EU\nJan,5,6\nFeb,7,8\n", named: "NA", ["JJ"])
+}
+
+test "a dated first row with a word for its value leaves a dent" with scenarios {
+  input = "2026-01-31,pending\n2026-01-05,5\n2026-02-01,6\n"
+  expect_letters("--by month", input, named: "Column 2", [
+    "_J",
+    "_ 2026-01 (2 rows): Fell flat on its face: row 1 has no number.",
+  ])
+}
+
+test "under a header, --label 2 is the column that's called 2" with scenarios {
+  expect_letters("--label 2", "k,v,2\na,5,6\nb,,7\n", named: "v", [
+    "J_",
+    "_ 7 (row 3): Fell flat on its face: the value is missing.",
+  ])
+}
+
+test "labels are found past an empty column, and a short row has none" with scenarios {
+  expect_letters("", "sales,,month\n5,,Jan\n,,Feb\nNA\n7,,Apr\n", named: "sales", [
+    "J__J",
+    "_ Feb (row 3): Fell flat on its face: the value is missing.",
+    "_ row 4: Fell flat on its face: “NA” isn't a number.",
+  ])
+}
 
 test "a spreadsheet's error in the first row leaves a dent" with scenarios {
   expect_letters("", "Jan,#DIV/0!\nFeb,5%\nMar,#REF!\nApr,7%\n", named: "Column 2", [
@@ -239,6 +284,14 @@ test "two payments in one cell leave a dent" with scenarios {
   expect_letters("", input, named: "amount", [
     "J_JJJ",
     "_ 2026-03-03 (row 3): Fell flat on its face: “120 130” isn't a number.",
+  ])
+}
+
+test "a cell is cleaned to be shown, but its number is read with its gaps" with scenarios {
+  input = "k,v\r\"a\u{202e}\u{1b}  b\",\"120\r130\"\rc,\"1 250\"\rd,1300\r"
+  expect_letters("", input, named: "v", [
+    "_JJ",
+    "_ a\u{fffd} b (row 2): Fell flat on its face: “120 130” isn't a number.",
   ])
 }
 
@@ -554,6 +607,28 @@ test "it doesn't save over another spreadsheet, but does over its old letters" w
     write_file("old.txt", "J_J\n_ c (row 3): Fell flat on its face: the value is missing.\n")
     expect run_command("jan.csv -o old.txt") == CommandResult {}
     expect read_file("old.txt") == run_command("jan.csv").stdout
+  })
+}
+
+test "it doesn't save over notes that only begin as its letters do" with scenarios {
+  with_tool(() => {
+    write_file("in.csv", "day,sales\na,4\nb,5\n")
+    write_file("mine.txt", "JJO\nJ a\n")
+    expect run_command("in.csv -o mine.txt") == not_replaced("mine.txt")
+    expect read_file("mine.txt") == "JJO\nJ a\n"
+  })
+}
+
+test "the input's own name is refused first, then bad data, then a copy, then any other file"
+    with scenarios {
+  is_input = refusal(2, "--out names the CSV file itself, or a copy of it")
+  with_tool(() => {
+    write_file("empty.csv", "\n")
+    expect run_command("empty.csv -o empty.csv") == is_input
+    expect run_command("-o {each("empty.csv", "sales.csv")}", input: "\n")
+      == refusal(1, "the file has no rows of data")
+    expect run_command("-o sales.csv", input: sales) == is_input
+    expect run_command("-o empty.csv", input: sales) == not_replaced("empty.csv")
   })
 }
 
