@@ -1,6 +1,6 @@
-import ./column
+import ./column { Choices, Grouping }
 import ./periods
-import ./story as stories
+import ./samples { story_of }
 
 test "a name is charted in capitals" {
   expect chart_of("a 1") == [
@@ -23,12 +23,12 @@ test "a name that can't be cross-stitched is set in type" {
 }
 
 test "the banner names the column, and counts its rows and mishaps" {
-  svg = draw(stories.tell(column.read("k,Umsätze\na,1\nb,\nc,2\n", column.Choices {})), 900).xml()
+  svg = draw(story_of("k,Umsätze\na,1\nb,\nc,2\n"), 900).xml()
   expect svg.contains(each(">Umsätze<", ">3 rows, 1 mishap<"))
 }
 
-fn banner_by(grouping: column.Grouping, file: Str) -> Text {
-  draw(stories.tell(column.read(file, column.Choices { grouping })), 900).xml()
+fn banner_by(grouping: Grouping, file: Str) -> Text {
+  draw(story_of(file, Choices { grouping }), 900).xml()
 }
 
 test "by period, the banner keeps its title, and counts the totals and the file's rows" {
@@ -41,12 +41,12 @@ test "by period, the banner keeps its title, and counts the totals and the file'
     (:year, "1 yearly total from 2693 rows, 0 mishaps"),
   )
 
-  svg = banner_by(column.Grouping { unit }, file)
+  svg = banner_by(Grouping { unit }, file)
   expect svg.contains(">Umsätze<") and svg.contains(">{subtitle}<")
 }
 
-expect banner_by(column.Grouping { unit: :day }, "2026-01-01,1\n2026-01-01,\n")
+expect banner_by(Grouping { unit: :day }, "2026-01-01,1\n2026-01-01,\n")
   .contains(">1 daily total from 2 rows, 1 mishap<")
 
-expect banner_by(column.Grouping { unit: :week, summary: :average }, "2026-03-09,1\n".repeat(7))
+expect banner_by(Grouping { unit: :week, summary: :average }, "2026-03-09,1\n".repeat(7))
   .contains(">1 weekly average from 7 rows, 0 mishaps<")

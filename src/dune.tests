@@ -1,12 +1,10 @@
-import ./column
 import ./read_back { number, pieces_after, point, translation }
-import ./story as stories
+import ./samples { story_of_values }
 
 type Values = List<i8?> where it.size <= 50
 
 fn dune_of(values: [i8?]) -> Text {
-  file = "k,v\n" + values.map(value => "r,{value.map(v => "{v}") else ""}\n").join("")
-  story = stories.tell(column.read(file, column.Choices { values: "v" }))
+  story = story_of_values(values.map(value => value.map(number => i16(number))))
   scene = plan(story)
   scene.draw(story, scene.width()).xml()
 }

@@ -1,14 +1,9 @@
-import ./column
-import ./story as stories
+import ./column { Choices }
 import ./read_back { attribute, content, pieces_after, translation }
+import ./samples { story_of, story_of_values }
 
 fn picture_of(file: Str) -> Text {
-  embroider(stories.tell(column.read(file, column.Choices { values: "v", separator: ',' })))
-}
-
-fn file_of(values: [i16?]) -> Text {
-  "k,v\n"
-    + List.filled_by(values.size, at => "r{at},{values[at].map(v => "{v}") else ""}\n").join("")
+  embroider(story_of(file, Choices { values: "v", separator: ',' }))
 }
 
 // The tracks end where the snake begins. After it, the notes show small copies of their feet.
@@ -21,7 +16,7 @@ test "the picture has each row's stem, in order and to one scale" (rest: List<i1
   numbers = values.filter_map(value => value.map(number => Int(number))) + [0]
   span = F64((numbers.max() else 0) - (numbers.min() else 0))
 
-  tracks = tracks_of(picture_of(file_of(values)))
+  tracks = tracks_of(embroider(story_of_values(values)))
   expect tracks.size == values.size
   for at, value in values {
     expect tracks[at].contains("<title>r{at}: ")
@@ -43,7 +38,7 @@ test "the file's text can't break the picture" {
 }
 
 test "the snake wears a bandage for each track that isn't a J" (rest: List<i16?>) {
-  svg = picture_of(file_of([some(i16(7))] + rest))
+  svg = embroider(story_of_values([some(i16(7))] + rest))
   expect svg.count(`class="snake"`) == 1
   tracks = tracks_of(svg).join("")
   for letter in ["o", "z", "w", "dent"] {
@@ -52,7 +47,7 @@ test "the snake wears a bandage for each track that isn't a J" (rest: List<i16?>
 }
 
 test "the border explains each track that isn't a J, under its label" (rest: List<i16?>) {
-  svg = picture_of(file_of([some(i16(7))] + rest))
+  svg = embroider(story_of_values([some(i16(7))] + rest))
   var expected = List<Text>()
   for at, drawn in tracks_of(svg) {
     if drawn.contains("#foot-") { expected.push("{foot_of(drawn)} r{at} (row {at + 2})") }
@@ -69,7 +64,7 @@ test "the border explains each track that isn't a J, under its label" (rest: Lis
 fn foot_of(element: Str) -> Text { pieces_after(element, "#foot-")[0].cut('"').0 }
 
 test "the cloth is long enough for its last note" {
-  svg = picture_of(file_of([some(i16(7))] + List.filled(each(1, 2, 3, 12, 100), none)))
+  svg = embroider(story_of_values([some(i16(7))] + List.filled(each(1, 2, 3, 12, 100), none)))
   panel = translation(pieces_after(svg.cut_text(`<g class="note"`).0, "<g").last() else "")
   note = pieces_after(svg, `<g class="note"`).last() else panic("a value is missing")
   line = pieces_after(note, "<text").last() else panic("a note has text")
@@ -81,7 +76,7 @@ test "the cloth is long enough for its last note" {
 test "control characters can't push text out of its place" {
   noise = each("\u{1}", "\u{1b}", "\u{7f}", "\u{9b}", "\u{ffff}").repeat(200)
   file = "k,{noise}\n{noise},{noise}\nb,1\n"
-  svg = embroider(stories.tell(column.read(file, column.Choices { values: "2" })))
+  svg = embroider(story_of(file, Choices { values: "2" }))
   for (class, room) in [("caption", 11), ("heading", 45), ("cause", 45), ("title", 33)] {
     lines = pieces_after(svg, "class=\"{class}\"")
     expect not lines.is_empty() and lines.all(line => content(line).char_count() <= room)
@@ -97,7 +92,7 @@ test "no text from the file sets the direction of what follows it" {
   code = each(0x202a, 0x202b, 0x202c, 0x202d, 0x202e, 0x2066, 0x2067, 0x2068, 0x2069)
   control = Char.of(u32(code)) else panic("it's a character")
   file = "k,v{control}\na{control},1\nb,1\nc{control},1\n{control},x{control}\n"
-  svg = embroider(stories.tell(column.read(file, column.Choices {})))
+  svg = embroider(story_of(file))
   expect svg.count("{control}") == 0
   expect svg.contains(">a (row 2)<") and svg.contains(">row 5<")
 }

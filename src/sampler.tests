@@ -1,6 +1,5 @@
-import ./column
 import ./read_back { attribute, content, pieces_after, translation }
-import ./story as stories
+import ./samples { story_of }
 
 expect wrap("one two three", 7) == ["one two", "three"]
 expect wrap("a abcdefghij b", 4) == ["a", "abcd", "efgh", "ij b"]
@@ -13,9 +12,7 @@ test "wrapping loses nothing, and fits the line" (words: List<Text>) {
   expect lines.all(line => unicode.display_width(line) <= 12)
 }
 
-fn panel_of(file: Str) -> Panel {
-  notes(stories.tell(column.read(file, column.Choices {})), 900)
-}
+fn panel_of(file: Str) -> Panel { notes(story_of(file), 900) }
 
 test "a note has its letter, its row's label and its cause" {
   svg = panel_of("k,v\nJan,1\nFeb,\n").stitches.xml()
@@ -38,14 +35,14 @@ type Entries = List<Entry> where it.size <= 12
 type Width = Int where 900 <= it <= 3000
 
 // The first rows give every story each kind of note.
-fn story_of(entries: Entries) -> Story {
+fn eventful_story(entries: Entries) -> Story {
   var file = "k,v\na,1\nb,2\nc,3\nd,9000\ne,4\nf,4\ng,4\nh,\n"
   for entry in entries {
     label = "{"la".repeat(entry.syllables)} ".repeat(entry.words)
     file.add("{label},{entry.value.map(value => "{value}") else ""}\n")
   }
 
-  stories.tell(column.read(file, column.Choices {}))
+  story_of(file)
 }
 
 fn drawn_notes(panel: Panel) -> List<Text> {
@@ -58,7 +55,7 @@ fn unspaced_lines(note: Str, style: Str) -> Text {
 }
 
 test "a note has the whole of its heading and its cause" (entries: Entries, width: Width) {
-  story = story_of(entries)
+  story = eventful_story(entries)
   drawn = drawn_notes(notes(story, width))
   expect drawn.size == story.mishaps.size
   for at, mishap in story.mishaps {
@@ -85,7 +82,7 @@ fn areas_of(note: Str) -> List<Area> {
 }
 
 test "nothing in the panel lies on anything else, or outside it" (entries: Entries, width: Width) {
-  panel = notes(story_of(entries), width)
+  panel = notes(eventful_story(entries), width)
   areas = drawn_notes(panel).flat_map(note => areas_of(note))
   for at, area in areas {
     expect 0.0 <= area.left and area.right <= F64(width)

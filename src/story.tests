@@ -1,7 +1,8 @@
-import ./column as columns
+import ./column { Choices, Grouping }
 import ./periods
+import ./samples { story_of }
 
-fn lines_of(file: Str) -> List<Text> { tell(columns.read(file, columns.Choices {})).lines() }
+fn lines_of(file: Str) -> List<Text> { story_of(file).lines() }
 
 test "each kind of accident is explained" {
   expect lines_of("k,v\na,10\nb,12\nc,14\nd,16\ne,16.0\nf,16\ng,18\nh,90\ni,20\n") == [
@@ -36,7 +37,7 @@ test "a cause keeps the whole of a long label" {
 }
 
 fn lines_by(unit: periods.Unit, file: Str) -> List<Text> {
-  tell(columns.read(file, columns.Choices { grouping: columns.Grouping { unit } })).lines()
+  story_of(file, Choices { grouping: Grouping { unit } }).lines()
 }
 
 test "a doze counts its periods by their name" {

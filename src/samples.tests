@@ -1,0 +1,13 @@
+// Helpers for the tests that need a story to tell or to draw.
+import ./column { Choices }
+import ./story { Story }
+
+pub fn story_of(file: Str, choices: Choices = Choices {}) -> Story {
+  story.tell(column.read(file, choices))
+}
+
+// A row for each value, labeled r0, r1 and so on.
+pub fn story_of_values(values: [i16?]) -> Story {
+  rows = List.filled_by(values.size, at => "r{at},{values[at].map(value => "{value}") else ""}\n")
+  story_of("k,v\n" + rows.join(""), Choices { values: "v", separator: ',' })
+}
