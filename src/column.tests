@@ -1,9 +1,5 @@
 import big { Integer }
-
-fn summary(file: Str, choices: Choices = Choices {}) -> Text {
-  column = read(file, choices)
-  "{column.title}: " + column.rows.map(row => "{row.label}={row.cell}").join(" ")
-}
+import ./reading { Padding, Sheet, file_of, outcome, summary }
 
 test "the columns are guessed" {
   expect summary("month,sales,cost\nJan,5,1\nFeb,6,2\n") == "sales: Jan=5 Feb=6"
@@ -114,24 +110,6 @@ test "every row comes through, in order" (cells: List<(Text, i16?)>) {
     == cells.map(((_, value)) => value.map(number => Integer.from_int(number)))
 }
 
-// Small numbers are also the numbers of columns.
-type Digit = Int where 0 <= it <= 4
-type Cell = digit(Digit) | empty | na | dash
-type Sheet = List<[Cell; 3]> where it.size > 0
-
-fn Cell.written(self) -> Text {
-  match self {
-    :digit(digit) => "{digit}"
-    :empty => ""
-    :na => "NA"
-    :dash => "-"
-  }
-}
-
-fn file_of(sheet: Sheet) -> Text {
-  sheet.map(row => row.map(cell => cell.written()).join(",") + "\n").join("")
-}
-
 // Expects each row of the sheet once, with its value and its label from the right columns.
 fn expect_rows(column: Column, sheet: Sheet, value_at: Size, label_at: Size) {
   expect column.rows.map(row => row.cell) == sheet.map(row => row[value_at].written())
@@ -159,17 +137,6 @@ test "a header isn't stitched, if either column is chosen by its name" (sheet: S
   column = read("shop,{name},cost\n" + file_of(sheet), Choices { values, labels })
   expect column.title == name
   expect_rows(column, sheet, 1, 0)
-}
-
-type Padding = nothing | empty_line | spaces | no_break_space
-
-fn Padding.written(self, ending: Str) -> Text {
-  match self {
-    :nothing => ""
-    :empty_line => "{ending}"
-    :spaces => "  {ending}"
-    :no_break_space => "\u{a0}{ending}"
-  }
 }
 
 test "blank lines change nothing in a file of several columns" (paddings: [Padding; 5]) {
@@ -262,13 +229,6 @@ test "only the stitched column can be ambiguous, and the row is the spreadsheet'
   file = "k\tv\tw\n\na\t1\t1,5\nb\t2\t1,200\nc\t3\t1,300\n"
   expect summary(file) == "v: a=1 b=2 c=3"
   expect summary(file, Choices { values: "w" }) fails :ambiguous(4)
-}
-
-// All that's made of a file, but for how its cells are written.
-fn outcome(file: Str, choices: Choices = Choices {}) -> Text {
-  column = read(file, choices) catch problem { return problem.message() }
-  values = column.series.values.map(value => value.map(units => units.decimal()) else "_")
-  "{column.title} {column.rows.map(row => (row.source, row.label))} {values}"
 }
 
 // Expects the same header, columns, rows and numbers, if `usual` is written as `other` throughout.
