@@ -3,8 +3,10 @@ import csv
 import time
 import unicode
 import ./dates
+import ./lines
 import ./numbers
 import ./periods
+import ./separators { Separator }
 import ./totals
 
 // What the user asked for. Whatever is left out is guessed. A column is a name, or a number from 1.
@@ -12,16 +14,9 @@ pub data Choices {
   values: Text? = none,
   labels: Text? = none,
   has_header: Bool? = none,
-  separator: csv.Separator? = none,
+  separator: Separator? = none,
   decimal_mark: numbers.DecimalMark? = none,
   grouping: Grouping? = none,
-}
-
-pub table Separator | symbol: csv.Separator {
-  comma             | ','
-  semicolon         | ';'
-  tab               | '\t'
-  bar               | '|'
 }
 
 // How to turn the file's rows into one for each period.
@@ -99,7 +94,10 @@ fn Record.cell(self, at: Size) -> Str { @cells.get(at) else "" }
 
 pub fn read(file: [u8], choices: Choices) -> Column {
   text = (file.utf8() else fail Problem.not_utf8).trim_prefix("\u{feff}")
-  separator = choices.separator else find_separator(text)
+  separator = (choices.separator else separators.guess(text)) catch doubt {
+    fail Problem.rival_separator(doubt.rival)
+  }
+
   records = read_records(text, separator) catch csv.ParseError(e) { fail Problem.malformed(e) }
   first = records.first() else fail Problem.no_rows
 
@@ -110,10 +108,9 @@ pub fn read(file: [u8], choices: Choices) -> Column {
   rows = body.map(record => record.row(value_at, label_at))
   if rows.is_empty() { fail Problem.no_rows }
 
-  usual_mark: numbers.DecimalMark = if separator == ';' { :comma } else { :point }
   series = numbers.read_series(
     body.map(record => "{record.cell(value_at)}"),
-    usual_mark,
+    separator.usual_mark,
     choices.decimal_mark,
   ) catch e {
     match e {
@@ -224,72 +221,18 @@ fn visible(cell: Str) -> Text {
   shown
 }
 
-fn is_blank_line(line: Str) -> Bool { unicode.trim(line).is_empty() }
-
-// Commas turn up in numbers, dates and names, so they're in doubt if every row has another
-// separator too.
-fn find_separator(text: Str) -> csv.Separator {
-  guess = guess_separator(text)
-  rivals = Separator.all.filter(rival => rival is not :comma and text.has(rival.symbol))
-  if guess != ',' or not text.has(',') or rivals.is_empty() { return guess }
-
-  lines = csv.repair(mask_quoted(text), ',', csv.Leniency { allow_lone_cr: true }).lines()
-  rows = lines.filter(line => not is_blank_line(line))
-  for rival in rivals {
-    if rows.all(row => row.has(rival.symbol)) { fail Problem.rival_separator(rival) }
-  }
-
-  guess
-}
-
-// Puts an x in place of each quoted cell, and of each stray quote, such as the one in 5" nail.
-// The separator isn't known yet, so a cell may start after any of them.
-fn mask_quoted(text: Str) -> Text {
-  var masked = "", rest = text
-  while rest.cut('"') is (before, some(after)) {
-    masked.add(before)
-    last = unicode.split_suffix_where(masked, c => c == ' ').0.bytes.last() else '\n'
-    starts_cell = last is '\r' | '\n' or Separator.all.any(separator => separator.symbol == last)
-    rest = if starts_cell { after_closing_quote(after) else after } else { after }
-    masked.push('x')
-  }
-
-  masked + rest
-}
-
-// A doubled quote doesn't close a cell.
-fn after_closing_quote(quoted: Str) -> Str? {
-  var rest = try quoted.cut('"').1
-  while rest.strip_prefix("\"") is some(more) { rest = try more.cut('"').1 }
-  rest
-}
-
-// The library would take a line of spaces for a row that no separator splits.
-fn guess_separator(text: Str) -> csv.Separator {
-  lines = unicode.split_where(text, c => c is '\r' | '\n')
-  csv.guess_separator(lines.filter(line => not is_blank_line(line)).join("\n"))
-}
-
 // Blank lines are skipped, except between the rows of a one-column file, where that's how a
 // spreadsheet writes a missing value.
-fn read_records(text: Str, separator: csv.Separator) -> List<Record> {
-  // Where a CR doesn't end a row, the library reads it as a space. With a second space after it, it
-  // can't pass for the one that groups digits.
-  spaced = text.replace("\r", "\r ").replace("\r \n", "\r\n")
-  repaired = csv.repair(spaced, separator, csv.Leniency {
-    quotes: :allow_bare,
-    trim_around_quotes: true,
-    allow_lone_cr: true,
-  })
-
-  lines = repaired.lines()
-  var reader = csv.reader_with_blank_lines(repaired, separator)
+fn read_records(text: Str, separator: Separator) -> List<Record> {
+  strict = lines.as_strict_csv(text, separator.symbol)
+  strict_lines = strict.lines()
+  var reader = csv.reader_with_blank_lines(strict, separator.symbol)
   var records = List<Record>(), blanks = List<Record>()
   while reader.next() {
     record = Record { number: reader.row_number, cells: reader.row.map(cell => tidy(cell)) }
 
     // The line itself tells a blank from a quoted cell that's empty.
-    if record.cells is [""] and is_blank_line(lines[reader.line - 1]) {
+    if record.cells is [""] and lines.is_blank(strict_lines[reader.line - 1]) {
       blanks.push(record)
       continue
     }

@@ -83,7 +83,7 @@ test "a spreadsheet's export is read" {
     == "v: two lines=1,200 5\" nail=2"
   expect summary("k\tv\na\t1\n") == "v: a=1"
   expect read("k;v\na;1,500\n", Choices {}).series.mark == :comma
-  expect summary("v\n1,5\n", Choices { separator: ';' }) == "v: row 2=1,5"
+  expect summary("v\n1,5\n", Choices { separator: :semicolon }) == "v: row 2=1,5"
 }
 
 test "a file that can't be stitched is refused" {
@@ -104,7 +104,7 @@ test "every row comes through, in order" (cells: List<(Text, i16?)>) {
   written = cells.map(((_, value)) => value.map(number => "{number}") else "")
   for at, (label, _) in cells { writer.write_row([label, written[at]]) }
 
-  column = read(writer.take_text(), Choices { values: "value", separator: ',' })
+  column = read(writer.take_text(), Choices { values: "value", separator: :comma })
   expect column.rows.map(row => row.cell) == written
   expect column.series.values
     == cells.map(((_, value)) => value.map(number => Integer.from_int(number)))
@@ -262,11 +262,11 @@ test "each of README.md's limits is as it says, and so is the way around it" {
   expect summary("month,sales,note\nJan,\"1,200\",\n") == "sales: Jan=1,200"
 
   expect summary("1,5\n2,5\n") == "Column 2: 1=5 2=5"
-  expect summary("1,5\n2,5\n", Choices { separator: ';' }) == "Column 1: row 1=1,5 row 2=2,5"
+  expect summary("1,5\n2,5\n", Choices { separator: :semicolon }) == "Column 1: row 1=1,5 row 2=2,5"
 
   short_row = "Time, s;Voltage, V\n0,5;1,25\n1,5\n"
   expect summary(short_row) == "s;Voltage: 0=5;1 1=5"
-  expect summary(short_row, Choices { separator: ';' }) == "Voltage, V: 0,5=1,25 1,5="
+  expect summary(short_row, Choices { separator: :semicolon }) == "Voltage, V: 0,5=1,25 1,5="
 
   invoices = "date,invoice,amount\n2026-01-05,1001,50\n"
   expect summary(invoices) == "invoice: 2026-01-05=1001"
@@ -327,85 +327,6 @@ test "by period, a dated first row isn't lost as a header" {
 
   expect summary("{word},{date}\n5,2026-01-05\n", Choices { grouping }) == "Column 1: 2026-01="
   expect summary("v,when\n5,2026-01-05\n", Choices { grouping }) == "v: 2026-01=5"
-}
-
-// A label as a file has it, with a ; for whichever other separator is being tried.
-table Label      | written: Str      | has_one_unquoted: Bool {
-  word           | "Jan"             | false
-  nothing        | `""`              | false
-  inches         | `5" nail`         | false
-  quoted         | `"red;big"`       | false
-  padded         | ` "red;big" `     | false
-  doubled_quotes | `"a "";"" b"`     | false
-  two_lines      | "\"red;\nbig;\""  | false
-  bare           | "red;big"         | true
-  leading        | ";red"            | true
-  between_inches | `5" nail;6" nail` | true
-}
-
-data Line { label: Label, has_commas: Bool, has_stray_separator: Bool, padding: Padding }
-type Lines = List<Line> where it.size > 0
-
-fn any_other_separator() -> (csv.Separator, Text) {
-  each((';', "semicolon"), ('\t', "tab"), ('|', "bar"))
-}
-
-fn asks_for(name: Str) -> Text {
-  "every row has a {name}; choose with --separator {name} or --separator comma"
-}
-
-test "a file with another separator is read by it, or is refused" (lines: Lines) {
-  (separator, name) = any_other_separator()
-  ending = each("\n", "\r\n", "\r")
-  var file = each("", "Time, s;Voltage, V") + ending
-  for line in lines {
-    weekday = if line.has_commas { "Monday, March 2, 2026;" } else { "" }
-    stray = if line.has_stray_separator { ";" } else { "" }
-    file.add("{weekday}{line.label.written};1,200{stray}{ending}{line.padding.written(ending)}")
-  }
-
-  file = file.replace(";", "{Char(separator)}")
-  expect outcome(file)
-    == if guess_separator(file) == ',' {
-      asks_for(name)
-    } else {
-      outcome(file, Choices { separator })
-    }
-}
-
-test "a file with commas is refused just if every row has another separator outside quotes" (
-  lines: Lines,
-) {
-  (separator, name) = any_other_separator()
-  (ending, is_in_header) = (each("\n", "\r\n", "\r"), each(true, false))
-  var file = if is_in_header { "k;l,v,w{ending}" } else { "\"k;l\",v,w{ending}" }
-  for line in lines {
-    file.add("{line.label.written},5,x{ending}{line.padding.written(ending)}")
-  }
-
-  file = file.replace(";", "{Char(separator)}")
-  by_commas = outcome(file, Choices { separator: ',' })
-  expect by_commas.starts_with("v ")
-
-  is_in_every_row = is_in_header and lines.all(line => line.label.has_one_unquoted)
-  expect outcome(file) == if is_in_every_row { asks_for(name) } else { by_commas }
-}
-
-test "a row ends where it would under its own separator" {
-  expect summary("Jan, 1;\"two\nlines\";1,5\nFeb, 2;;2,5;\n") fails :rival_separator(:semicolon)
-  expect summary("k;l,v,w\na;b,5,x\ry\n") fails :rival_separator(:semicolon)
-}
-
-test "a quote that's never closed hides no rows" {
-  expect summary("k;\"l,v,w\na,5,x\n") == "v: a=5"
-}
-
-test "a file with no comma isn't split at any, so it may be padded with tabs" {
-  expect summary(" \"5\"\t\n \"6\"\t\n") == "Column 1: row 1=5 row 2=6"
-}
-
-test "different separators in different rows put the comma in no doubt" {
-  expect summary("k;l,v,w\na|b,5,x\nc\td,6,x\n") == "v: a|b=5 c d=6"
 }
 
 test "the values are guessed from the columns that aren't the labels" (sheet: Sheet) {
@@ -478,10 +399,10 @@ fn expect_joined_only_by_one_space(between: [Gap], around: [Gap]) {
   ending = each("\n", "\r\n")
   file = "k|v|w{ending}a|{written}|5{ending}"
 
-  column = read(file, Choices { values: "v", separator: '|' })
+  column = read(file, Choices { values: "v", separator: :bar })
   expect column.series.values == [if is_number { some(Integer.from_int(120_130)) } else { none }]
   expect column.rows[0].cell.ends_with(if seen.is_empty() { "120130" } else { "120 130" })
-  expect read(file, Choices { separator: '|' }).title == if is_number { "v" } else { "w" }
+  expect read(file, Choices { separator: :bar }).title == if is_number { "v" } else { "w" }
 }
 
 test "digits are one number only if at most one space parts them" (

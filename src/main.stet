@@ -1,6 +1,5 @@
 // The command line. This is the only module that writes anything.
 import cli
-import csv
 import io
 import printf
 import system
@@ -10,6 +9,7 @@ import ./numbers
 import ./periods
 import ./picture
 import ./replacing
+import ./separators { Separator }
 import ./story
 import ./totals
 
@@ -26,7 +26,7 @@ data Options {
   column: Text?,                  // the column to stitch, by its name or its number from 1
   label: Text?,                   // the column that labels the rows
   header: Answer?,                // whether the first row names the columns
-  separator: column.Separator?,   // what separates the cells
+  separator: Separator?,          // what separates the cells
   decimal: numbers.DecimalMark?,  // the stitched column's decimal mark
   unit: periods.Unit?,            // stitch one total for each period, by the dates in the labels
   dates: dates.Order?,            // with --by, how to read a date whose year is last
@@ -65,7 +65,7 @@ fn Options.choices(self) -> column.Choices {
     values: @column,
     labels: @label,
     has_header: @header.map(answer => answer is :yes),
-    separator: @separator?.symbol,
+    separator: @separator,
     decimal_mark: @decimal,
     grouping: @unit.map(unit => column.Grouping { unit, date_order: @dates, summary }),
   }

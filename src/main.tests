@@ -1,4 +1,5 @@
 // These tests run the real main on a simulated machine.
+import csv
 import file_details
 import server/scenarios {
   CommandResult, main_host, read_file, read_file_bytes, run_command, write_file,

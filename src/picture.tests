@@ -3,7 +3,7 @@ import ./read_back { attribute, content, pieces_after, translation }
 import ./samples { story_of, story_of_values }
 
 fn picture_of(file: Str) -> Text {
-  embroider(story_of(file, Choices { values: "v", separator: ',' }))
+  embroider(story_of(file, Choices { values: "v", separator: :comma }))
 }
 
 // The tracks end where the snake begins. After it, the notes show small copies of their feet.
