@@ -1,4 +1,4 @@
-import ./column { Choices, Grouping }
+import ./choices { Choices, Grouping }
 import ./periods
 import ./samples { story_of }
 

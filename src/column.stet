@@ -2,29 +2,13 @@
 import csv
 import time
 import unicode
+import ./choices { Choices, Grouping }
 import ./dates
 import ./lines
 import ./numbers
-import ./periods
+import ./problems { Problem }
 import ./separators { Separator }
 import ./totals
-
-// What the user asked for. Whatever is left out is guessed. A column is a name, or a number from 1.
-pub data Choices {
-  values: Text? = none,
-  labels: Text? = none,
-  has_header: Bool? = none,
-  separator: Separator? = none,
-  decimal_mark: numbers.DecimalMark? = none,
-  grouping: Grouping? = none,
-}
-
-// How to turn the file's rows into one for each period.
-pub data Grouping {
-  unit: periods.Unit,
-  date_order: dates.Order? = none,
-  summary: totals.Summary = :total,
-}
 
 // What one track shows. `cell` is its value in writing.
 pub data Row { source: Source, label: Text, cell: Text }
@@ -45,46 +29,6 @@ pub type Column {
   pub readonly grouping: Grouping?,
 }
   claim @rows.size == @series.values.size
-
-pub type Problem =
-  | not_utf8
-  | rival_separator(Separator)
-  | malformed(csv.ParseError)
-  | no_rows
-  | no_numbers
-  | no_such_column(wanted: Text, first_row: List<Text>)
-  | extra_cells(row: Size)
-  | out_of_range(row: Size)
-  | ambiguous(row: Size)
-  | bad_date(row: Size, reason: dates.Problem)
-  | too_many_periods(totals.TooManyPeriods)
-
-pub fn Problem.message(self) -> Text {
-  match self {
-    :not_utf8 => "the file isn't UTF-8 text"
-    :rival_separator(rival) =>
-      "every row has a {rival.name}; choose with --separator {rival.name} or --separator comma"
-    :malformed(error) => "{error}"
-    :no_rows => "the file has no rows of data"
-    :no_numbers => "no column is mostly numbers; choose one with --column"
-    :no_such_column(wanted, first_row) =>
-      "there's no column '{wanted}'; the first row has: {first_row.join(", ")}"
-    :extra_cells(row) =>
-      "row {row} has more cells than the first row; quote its cells, or use --separator"
-    :out_of_range(row) =>
-      "row {row} has a digit over {numbers.max_places} places from the decimal mark"
-    :ambiguous(row) =>
-      "row {row} could be two different numbers; choose with --decimal point or --decimal comma"
-    :bad_date(row, :not_a_date) =>
-      "row {row} has no date such as 2026-03-09; mend it, or choose the dates' column with --label"
-    :bad_date(row, :needs_order) =>
-      "row {row} has a date with its year last; give its order with --dates dmy or --dates mdy"
-    :bad_date(row, :no_such_day) =>
-      "row {row} has a date that isn't in the calendar; mend it, or check --dates and --label"
-    :too_many_periods(span) => "there are over {totals.max_periods} periods"
-      + " from row {span.earliest_row} to row {span.latest_row}; is a date's year mistyped?"
-  }
-}
 
 // A cell keeps the gaps inside it, since they decide whether its digits are one number.
 data Record { number: Size, cells: List<Text> }

@@ -3,11 +3,13 @@ import cli
 import io
 import printf
 import system
+import ./choices { Choices, Grouping }
 import ./column
 import ./dates
 import ./numbers
 import ./periods
 import ./picture
+import ./problems { Problem }
 import ./replacing
 import ./separators { Separator }
 import ./story
@@ -52,7 +54,7 @@ Options is cli.Cli {
 
 type Answer = yes | no
 
-fn Options.choices(self) -> column.Choices {
+fn Options.choices(self) -> Choices {
   summary: totals.Summary = if @average {
     :average
   } else if @zeros {
@@ -61,18 +63,18 @@ fn Options.choices(self) -> column.Choices {
     :total
   }
 
-  column.Choices {
+  Choices {
     values: @column,
     labels: @label,
     has_header: @header.map(answer => answer is :yes),
     separator: @separator,
     decimal_mark: @decimal,
-    grouping: @unit.map(unit => column.Grouping { unit, date_order: @dates, summary }),
+    grouping: @unit.map(unit => Grouping { unit, date_order: @dates, summary }),
   }
 }
 
 type Failure =
-  | bad_data(column.Problem)
+  | bad_data(Problem)
   | would_overwrite
   | not_our_output(name: Text)
   | read_failed(io.Error)

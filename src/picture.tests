@@ -1,4 +1,4 @@
-import ./column { Choices }
+import ./choices { Choices }
 import ./read_back { attribute, content, pieces_after, translation }
 import ./samples { story_of, story_of_values }
 

@@ -1,5 +1,6 @@
 // Helpers for the tests of reading a file, which all go through `column.read`.
-import ./column { Choices }
+import ./choices { Choices }
+import ./column
 
 // The title, and then each track's label and value.
 pub fn summary(file: Str, choices: Choices = Choices {}) -> Text {

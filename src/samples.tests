@@ -1,5 +1,6 @@
 // Helpers for the tests that need a story to tell or to draw.
-import ./column { Choices }
+import ./choices { Choices }
+import ./column
 import ./story { Story }
 
 pub fn story_of(file: Str, choices: Choices = Choices {}) -> Story {

@@ -1,4 +1,4 @@
-import ./column { Choices }
+import ./choices { Choices }
 import ./reading { Padding, outcome, summary }
 
 // A label as a file has it, with a ; for whichever other separator is being tried.
