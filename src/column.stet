@@ -2,6 +2,7 @@
 import csv
 import time
 import unicode
+import ./cells { Cell, empty_cell }
 import ./choices { Choices, Grouping }
 import ./dates
 import ./lines
@@ -30,11 +31,10 @@ pub type Column {
 }
   claim @rows.size == @series.values.size
 
-// A cell keeps the gaps inside it, since they decide whether its digits are one number.
-data Record { number: Size, cells: List<Text> }
+data Record { number: Size, cells: List<Cell> }
 
 // A short row has left off its last cells, so they're empty.
-fn Record.cell(self, at: Size) -> Str { @cells.get(at) else "" }
+fn Record.cell(self, at: Size) -> read Cell { @cells.get(at) else empty_cell }
 
 pub fn read(file: [u8], choices: Choices) -> Column {
   text = (file.utf8() else fail Problem.not_utf8).trim_prefix("\u{feff}")
@@ -53,7 +53,7 @@ pub fn read(file: [u8], choices: Choices) -> Column {
   if rows.is_empty() { fail Problem.no_rows }
 
   series = numbers.read_series(
-    body.map(record => "{record.cell(value_at)}"),
+    body.map(record => copy record.cell(value_at)),
     separator.usual_mark,
     choices.decimal_mark,
   ) catch e {
@@ -64,11 +64,7 @@ pub fn read(file: [u8], choices: Choices) -> Column {
   }
 
   top = first.cell(value_at)
-  title = if has_header and not top.is_empty() {
-    visible(on_one_line(top))
-  } else {
-    "Column {value_at + 1}"
-  }
+  title = if has_header and not top.is_empty() { top.shown() } else { "Column {value_at + 1}" }
 
   is_guessed = choices.values is none and first.cells.size > 1
   grouping = choices.grouping else return Column { title, is_guessed, rows, series, grouping: none }
@@ -134,12 +130,13 @@ fn by_period(
   Column { title, is_guessed, rows, series: numbers.Series { values, places, mark }, grouping }
 }
 
-fn Record.label(self, label_at: Size?) -> Text {
-  if label_at is some(at) { on_one_line(@cell(at)) } else { "" }
+fn Record.label(self, label_at: Size?) -> read Cell {
+  if label_at is some(at) { @cell(at) } else { empty_cell }
 }
 
 fn Record.date(self, label_at: Size?, grouping: Grouping) -> time.Date {
-  dates.read(@label(label_at), grouping.date_order, grouping.unit.needs_day) catch reason {
+  label = @label(label_at).on_one_line()
+  dates.read(label, grouping.date_order, grouping.unit.needs_day) catch reason {
     fail Problem.bad_date(@number, reason)
   }
 }
@@ -148,21 +145,9 @@ fn Record.row(self, value_at: Size, label_at: Size?) -> Row {
   label = @label(label_at)
   Row {
     source: :row(@number),
-    label: if label.is_empty() { "row {@number}" } else { visible(label) },
-    cell: visible(on_one_line(@cell(value_at))),
+    label: if label.is_empty() { "row {@number}" } else { label.shown() },
+    cell: @cell(value_at).shown(),
   }
-}
-
-// A control character counts as having no width, yet the picture shows a U+FFFD for it. So it's
-// replaced here, before any text is cut or wrapped to fit.
-fn visible(cell: Str) -> Text {
-  if not cell.has_controls() { return cell }
-  var shown = ""
-  for c in cell.chars {
-    shown.push_char(if unicode.category(c) is :control { '\u{fffd}' } else { c })
-  }
-
-  shown
 }
 
 // Blank lines are skipped, except between the rows of a one-column file, where that's how a
@@ -173,10 +158,12 @@ fn read_records(text: Str, separator: Separator) -> List<Record> {
   var reader = csv.reader_with_blank_lines(strict, separator.symbol)
   var records = List<Record>(), blanks = List<Record>()
   while reader.next() {
-    record = Record { number: reader.row_number, cells: reader.row.map(cell => tidy(cell)) }
+    record = Record { number: reader.row_number, cells: reader.row.map(cell => Cell(cell)) }
 
     // The line itself tells a blank from a quoted cell that's empty.
-    if record.cells is [""] and lines.is_blank(strict_lines[reader.line - 1]) {
+    if record.cells is [only]
+        and only.is_empty()
+        and lines.is_blank(strict_lines[reader.line - 1]) {
       blanks.push(record)
       continue
     }
@@ -198,22 +185,10 @@ fn read_records(text: Str, separator: Separator) -> List<Record> {
   records
 }
 
-// Trims the cell, and drops any character that sets the direction.
-fn tidy(cell: Str) -> Text {
-  if cell.is_empty() { return "" }  // A spreadsheet may pad each row with thousands of these.
-  unicode.trim(unicode.split_where(cell, sets_direction).join(""))
-}
-
-// Turns each run of spaces or line breaks into one space. No number may be read from the result.
-fn on_one_line(cell: Str) -> Text { unicode.words(cell).join(" ") }
-
-fn Record.names(self) -> List<Text> { @cells.map(cell => on_one_line(cell)) }
-
-// These are unseen, but can reorder the text after them, such as the row's number in a note.
-fn sets_direction(c: Char) -> Bool { c is '\u{202a}'..='\u{202e}' | '\u{2066}'..='\u{2069}' }
+fn Record.names(self) -> List<Text> { @cells.map(cell => cell.on_one_line()) }
 
 fn find_name(first: Record, wanted: Str) -> Size? {
-  (name, names) = (on_one_line(tidy(wanted)), first.names())
+  (name, names) = (Cell(wanted).on_one_line(), first.names())
   names.find(name) else names.find_where(other => unicode.equals_no_case(other, name))
 }
 
@@ -283,7 +258,9 @@ fn guess_header(records: [Record], choices: Choices) -> Bool {
   // If a dated row were taken for the header, its period's total would leave it out.
   if choices.grouping is some(grouping) {
     label_at = find_labels(records, choices, has_header: false, value_at: value_at)
-    if dates.looks_like_one(first.label(label_at), grouping.unit.needs_day) { return false }
+    if dates.looks_like_one(first.label(label_at).on_one_line(), grouping.unit.needs_day) {
+      return false
+    }
   }
 
   if is_word(top) { return true }
@@ -293,7 +270,7 @@ fn guess_header(records: [Record], choices: Choices) -> Bool {
     is not none
 }
 
-fn is_word(cell: Str) -> Bool { not numbers.is_blank(cell) and not numbers.is_number(cell) }
+fn is_word(cell: Cell) -> Bool { not numbers.is_blank(cell) and not numbers.is_number(cell) }
 
 // The first column is the last resort, since numbers there are usually years or ids.
 fn guess_values(records: [Record], ruled_out: Size?) -> Size {
@@ -317,7 +294,7 @@ fn guess_labels(records: [Record], has_header: Bool, value_at: Size) -> Size? {
 }
 
 // A column's first cell, and those under it that aren't empty.
-data Cells { at: Size, top: Str, below: List<Str> }
+data Cells { at: Size, top: read Cell, below: List<read Cell> }
 
 // Blank cells don't count against a column, and nor does its first, which may be its name.
 fn Cells.is_mostly_numbers(self) -> Bool {
@@ -332,9 +309,13 @@ fn search(records: [Record], start: Size, end: Size, fits: fn(Cells) -> Bool) ->
   var rows = records[1..].map(record => record.cells[..])
   for at in start..end {
     rows.retain(row => at < row.size)
-    below = rows.filter_map(row => if row[at].is_empty() { none } else { some(row[at][..]) })
+    below = rows.filter_map(row => filled(row[at]))
     if fits(Cells { at, top: records[0].cell(at), below }) { return at }
   }
 
   none
+}
+
+fn filled(cell: Cell) -> read Cell? {
+  if cell.is_empty() { none } else { cell }
 }

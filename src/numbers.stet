@@ -3,6 +3,7 @@
 import big { Integer }
 import decimal
 import unicode
+import ./cells { Cell }
 
 // A column is held as whole multiples of its finest digit, so a cell such as 1e999999999 would fill
 // the memory. This is well beyond any float that a program prints.
@@ -32,14 +33,14 @@ const words_for_nothing: List<Text> = [
 ]
 
 // Whether the cell is empty, or is one of the usual ways to say so.
-pub fn is_blank(cell: Str) -> Bool { words_for_nothing.has(cell.lower_ascii()) }
+pub fn is_blank(cell: Cell) -> Bool { words_for_nothing.has(cell.with_gaps.lower_ascii()) }
 
 // Whether the cell is a number with either decimal mark.
-pub fn is_number(cell: Str) -> Bool { DecimalMark.all.any(mark => parse(cell, mark) is not none) }
+pub fn is_number(cell: Cell) -> Bool { DecimalMark.all.any(mark => parse(cell, mark) is not none) }
 
 // Guesses the decimal mark, unless one was chosen.
 pub fn read_series(
-  cells: [Text],
+  cells: [Cell],
   usual_mark: DecimalMark,
   chosen_mark: DecimalMark? = none,
 ) -> Series {
@@ -76,13 +77,13 @@ pub fn read_series(
   Series { values: parsed.map(cell => cell.map(number => number.in_units(places))), places, mark }
 }
 
-spec fn fits_both_marks(cell: Str) -> Bool {
+spec fn fits_both_marks(cell: Cell) -> Bool {
   parse(cell, :point) is not none and parse(cell, :comma) is not none
 }
 
 // The mark that makes numbers of more cells, or the usual one if they tie. One typo can tip the
 // count, so the other mark mustn't change any number that the usual one reads.
-fn guess_mark(cells: [Text], usual: DecimalMark) -> DecimalMark {
+fn guess_mark(cells: [Cell], usual: DecimalMark) -> DecimalMark {
   claim if succeeds {
     every cell in cells {
       if fits_both_marks(cell) { parse(cell, result) == parse(cell, usual) }
@@ -110,8 +111,8 @@ fn Number.in_units(self, places: Size) -> Integer {
 }
 
 // Accepts what spreadsheets export, such as -1.5e3, $1,200.50, 12 % and $(40) for a loss.
-fn parse(cell: Str, mark: DecimalMark) -> Number? {
-  text = cell.replace("−", "-")
+fn parse(cell: Cell, mark: DecimalMark) -> Number? {
+  text = cell.with_gaps.replace("−", "-")
   (before, rest) = unicode.split_prefix_where(text, is_sign_or_unit)
   if rest.is_empty() and is_accountants_zero(cell) {
     return some(Number { is_negative: false, digits: "", exponent: 0 })
@@ -131,8 +132,8 @@ fn parse(cell: Str, mark: DecimalMark) -> Number? {
 }
 
 // The accounting format writes zero as $ - or - €.
-fn is_accountants_zero(cell: Str) -> Bool {
-  match cell.char_list().filter(c => not c.is_space()) {
+fn is_accountants_zero(cell: Cell) -> Bool {
+  match cell.with_gaps.char_list().filter(c => not c.is_space()) {
     [symbol, '-'] | ['-', symbol] => is_currency(symbol)
     else => false
   }

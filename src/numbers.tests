@@ -1,6 +1,6 @@
 // Reads the cells and writes them back plainly, with _ for a cell that has no number.
 fn plainly(cells: List<Text>, usual_mark: DecimalMark = :point) -> Text {
-  series = read_series(cells, usual_mark)
+  series = read_series(cells.map(cell => Cell(cell)), usual_mark)
   series.values
     .map(value => value.map(units => format(units, series.places, :point)) else "_")
     .join(" ")
@@ -55,16 +55,15 @@ test "no digit is rounded away" {
 }
 
 test "a number that can't be held is refused" {
-  expect read_series(["1e999", "1e-1000"], :point).places == 1000
-  expect read_series(
-    ["1", each("1e1000", "1e-1001", "1e99999999999999999999")],
-    :point,
-  ) fails OutOfRange { at: 1 }
+  expect read_series([Cell("1e999"), Cell("1e-1000")], :point).places == 1000
+  expect plainly(["1", each("1e1000", "1e-1001", "1e99999999999999999999")]) fails OutOfRange {
+    at: 1,
+  }
 }
 
 test "a written number reads back the same" (units: Int, places: u8, mark: DecimalMark) {
   text = format(Integer.from_int(units), places, mark)
-  series = read_series([text], mark)
+  series = read_series([Cell(text)], mark)
   expect series.values[0].map(read => read.mul(Integer.from_int(10).pow(places - series.places)))
     == Integer.from_int(units)
 }
@@ -97,7 +96,7 @@ test "a cell with no digits is zero if it's one hyphen and one currency symbol, 
     for fourth in pieces {
       cell = start + third + fourth
       is_zero = cell.replace(" ", "").replace("\u{a0}", "") is "$-" | "-$" | "€-" | "-€"
-      expect is_number(cell) == is_zero
+      expect is_number(Cell(cell)) == is_zero
       for mark in DecimalMark.all {
         expect plainly([cell], mark) == if is_zero { "0" } else { "_" }
       }
@@ -105,7 +104,7 @@ test "a cell with no digits is zero if it's one hyphen and one currency symbol, 
   }
 }
 
-test "any cell is a number or isn't" (cell: Text) {
+test "any cell is a number or isn't" (cell: Cell) {
   series = read_series([cell], :point) catch OutOfRange(_) { return }
   expect (series.values[0] is not none) == is_number(cell)
 }
