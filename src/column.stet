@@ -270,7 +270,9 @@ fn guess_header(records: [Record], choices: Choices) -> Bool {
     is not none
 }
 
-fn is_word(cell: Cell) -> Bool { not numbers.is_blank(cell) and not numbers.is_number(cell) }
+fn is_word(cell: Cell) -> Bool {
+  not numbers.means_nothing(cell) and not numbers.is_number(cell)
+}
 
 // The first column is the last resort, since numbers there are usually years or ids.
 fn guess_values(records: [Record], ruled_out: Size?) -> Size {
@@ -296,10 +298,10 @@ fn guess_labels(records: [Record], has_header: Bool, value_at: Size) -> Size? {
 // A column's first cell, and those under it that aren't empty.
 data Cells { at: Size, top: read Cell, below: List<read Cell> }
 
-// Blank cells don't count against a column, and nor does its first, which may be its name.
+// A cell such as NA doesn't count against a column, and nor does its first, which may be its name.
 fn Cells.is_mostly_numbers(self) -> Bool {
   number_count = @below.count(cell => numbers.is_number(cell)) + Int(numbers.is_number(@top))
-  filled_count = @below.count(cell => not numbers.is_blank(cell))
+  filled_count = @below.count(cell => not numbers.means_nothing(cell))
   number_count > 0 and 2 * number_count >= filled_count
 }
 

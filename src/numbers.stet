@@ -33,7 +33,7 @@ const words_for_nothing: List<Text> = [
 ]
 
 // Whether the cell is empty, or is one of the usual ways to say so.
-pub fn is_blank(cell: Cell) -> Bool { words_for_nothing.has(cell.with_gaps.lower_ascii()) }
+pub fn means_nothing(cell: Cell) -> Bool { words_for_nothing.has(cell.with_gaps.lower_ascii()) }
 
 // Whether the cell is a number with either decimal mark.
 pub fn is_number(cell: Cell) -> Bool { DecimalMark.all.any(mark => parse(cell, mark) is not none) }

@@ -76,7 +76,7 @@ fn why_missing(row: Row) -> Text {
   match row.source {
     :row(_) if row.cell.is_empty() => "the value is missing"
     :row(_) => "“{row.cell}” isn't a number"
-    :period(tally) if tally.blank_row is some(number) => "row {number} has no number"
+    :period(tally) if tally.numberless_row is some(number) => "row {number} has no number"
     :period(_) => "nothing is dated then"
   }
 }

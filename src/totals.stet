@@ -9,9 +9,9 @@ pub const max_periods = 10_000
 // `row` is the number that a spreadsheet shows.
 pub data Entry { row: Size, date: Date, value: Integer? }
 
-// One period's rows. `total` is of those that have a number, and `blank_row` is the first that
-// hasn't.
-pub data Tally { period: Int, row_count: Size, total: Integer, blank_row: Size? }
+// One period's rows. `total` is of those that have a number, and `numberless_row` is the first
+// that hasn't.
+pub data Tally { period: Int, row_count: Size, total: Integer, numberless_row: Size? }
 
 pub data TooManyPeriods { earliest_row: Size, latest_row: Size }
 
@@ -27,7 +27,7 @@ pub spec fn is_tally_of(tally: Tally, entries: [Entry], unit: Unit) -> Bool {
   own = entries.filter(entry => unit.period_of(entry.date) == tally.period)
   tally.row_count == own.size
     and tally.total.value() == entries.sum(entry => share_of(entry, tally.period, unit))
-    and tally.blank_row == own.first_where(entry => entry.value is none)?.row
+    and tally.numberless_row == own.first_where(entry => entry.value is none)?.row
 }
 
 // What the entry adds to the period's total.
@@ -78,7 +78,7 @@ pub fn tally(entries: [Entry], unit: Unit) -> List<Tally> {
     period: first + at,
     row_count: 0,
     total: Integer.from_int(0),
-    blank_row: none,
+    numberless_row: none,
   })
 
   for done, entry in entries {
@@ -97,8 +97,8 @@ fn Tally.add(edit self, entry: Entry) {
   @row_count += 1
   if entry.value is some(number) {
     @total = @total.add(number)
-  } else if @blank_row is none {
-    @blank_row = entry.row
+  } else if @numberless_row is none {
+    @numberless_row = entry.row
   }
 }
 
@@ -106,7 +106,7 @@ fn Tally.add(edit self, entry: Entry) {
 // `total_or_zero`.
 pub fn Tally.value(self, summary: Summary) -> Integer? {
   claim (result is none)
-    == (@blank_row is not none or (@row_count == 0 and summary != :total_or_zero))
+    == (@numberless_row is not none or (@row_count == 0 and summary != :total_or_zero))
   claim if result is some(value) {
     match summary {
       :total | :total_or_zero => value == @total
@@ -114,7 +114,7 @@ pub fn Tally.value(self, summary: Summary) -> Integer? {
     }
   }
 
-  if @blank_row is not none { return none }
+  if @numberless_row is not none { return none }
   if @row_count == 0 and summary != :total_or_zero { return none }
   match summary {
     :total | :total_or_zero => @total

@@ -28,7 +28,7 @@ test "a row with no number leaves its period with no value, and the file's first
   entries = entries_of([("2026-01-09", 5), ("2026-01-20", none), ("2026-01-01", none)])
   [january] = tally(entries, :month) else panic("it's one month")
   expect january.row_count == 3
-    and january.blank_row == 3
+    and january.numberless_row == 3
     and january.value(each(Summary.all)) is none
 }
 
@@ -58,6 +58,12 @@ test "a mean is in hundredths of its rows' unit, with halves rounded away from z
   (total, row_count, mean) =
     each((1, 8, 13), (3, 8, 38), (1, 3, 33), (2, 3, 67), (1, 201, 0), (7, 1, 700))
   sign = each(1, -1)
-  found = Tally { period: 0, row_count, total: Integer.from_int(sign * total), blank_row: none }
+  found = Tally {
+    period: 0,
+    row_count,
+    total: Integer.from_int(sign * total),
+    numberless_row: none,
+  }
+
   expect found.value(:average) == Integer.from_int(sign * mean)
 }

@@ -23,15 +23,12 @@ LABELS = {
     "year": lambda day: f"{day.year}",
 }
 
-
 def run(csv, *options):
     command = [os.environ["PROGRAM"], "--column", "v", *options]
     return subprocess.run(command, input=csv, stdout=subprocess.PIPE, text=True, check=True).stdout
 
-
 def places_needed(value):
     return next(places for places in range(99) if (value * 10**places).denominator == 1)
-
 
 def written(value):
     if value is None:
@@ -40,11 +37,9 @@ def written(value):
     whole, fraction = divmod(int(abs(value) * 10**places), 10**places)
     return ("-" if value < 0 else "") + str(whole) + (f".{fraction:0{places}}" if places else "")
 
-
 def rounded(value, places):
     size = Fraction(int(abs(value) * 10**places + Fraction(1, 2)), 10**places)
     return -size if value < 0 else size
-
 
 def periods_of(rows, unit):
     """Each period's label, in order, with its rows' values by their numbers in the file."""
@@ -54,7 +49,6 @@ def periods_of(rows, unit):
         periods[LABELS[unit](row.date)][number] = row.value
     return periods
 
-
 def value_of(values, mean_places, zeros):
     if zeros and not values:
         return 0
@@ -62,17 +56,15 @@ def value_of(values, mean_places, zeros):
         return None
     return rounded(sum(values) / len(values), mean_places) if mean_places else sum(values)
 
-
 def reworded(note, periods, unit):
     """Turns a note on a row of the totals into the note on its period."""
     letter, label, cause = re.fullmatch(r"(.) (\S+) \(row \d+\): (.*)", note).groups()
     values = periods[label]
     count = {0: "no rows", 1: "1 row"}.get(len(values), f"{len(values)} rows")
-    blanks = [number for number, value in values.items() if value is None]
-    reason = f"row {blanks[0]} has no number" if blanks else "nothing is dated then"
+    numberless = [number for number, value in values.items() if value is None]
+    reason = f"row {numberless[0]} has no number" if numberless else "nothing is dated then"
     cause = cause.replace("the value is missing", reason).replace("rows running", f"{unit}s running")
     return f"{letter} {label} ({count}): {cause}"
-
 
 def stems_of(svg):
     """Each track's label and value, and its stem if it has one."""
@@ -80,7 +72,6 @@ def stems_of(svg):
         (track[0].text, [stem.attrib for stem in track.findall("*[@class='stem']")])
         for track in ET.fromstring(svg).findall(".//*[@class='track']")
     ]
-
 
 def check(rows, unit, average=False, order="dmy", zeros=False):
     forms = ["{0:%Y-%m-%d}T23:59Z", "{0.year}/{0.month}/{0.day}"]
@@ -100,7 +91,6 @@ def check(rows, unit, average=False, order="dmy", zeros=False):
     assert run(export, "--letters", *options).splitlines() == expected, (options, export[:999])
     assert stems_of(run(export, *options)) == stems_of(run(totals)), (options, export[:999])
 
-
 def check_as_if_typed(rows):
     """With --zeros, each day is stitched as it would be if every quiet one had a row of 0."""
     export = "k,v\n" + "".join(f"{day},{written(value)}\n" for day, value in rows)
@@ -111,17 +101,15 @@ def check_as_if_typed(rows):
 
     assert stitched(export, "--by", "day", "--zeros") == stitched(typed, "--by", "day"), export
 
-
-def export_of(count, first, days, blank_share=0.03):
+def export_of(count, first, days, empty_share=0.03):
     scale, spread = 10 ** rng.randint(0, 3), rng.choice([1, 50, 10**25])
     return [
         Row(
             first + timedelta(rng.randrange(days)),
-            None if rng.random() < blank_share else Fraction(rng.randint(-spread, spread), scale),
+            None if rng.random() < empty_share else Fraction(rng.randint(-spread, spread), scale),
         )
         for _ in range(count)
     ]
-
 
 rng = random.Random(1)
 for unit, days in [("day", 15), ("week", 100), ("month", 400), ("quarter", 1200), ("year", 5000)]:
@@ -132,8 +120,8 @@ for unit, days in [("day", 15), ("week", 100), ("month", 400), ("quarter", 1200)
         check(rows, unit, zeros=True)
 
 for count in [1, 2, 10, 120] * 5:
-    check_as_if_typed(export_of(count, date(2026, 12, 1), 90, blank_share=0.1))
+    check_as_if_typed(export_of(count, date(2026, 12, 1), 90, empty_share=0.1))
 
 # As many periods as there may be.
-check(export_of(100_000, date(2000, 1, 1), 10_000, blank_share=0.001), "day", average=True)
+check(export_of(100_000, date(2000, 1, 1), 10_000, empty_share=0.001), "day", average=True)
 check(export_of(10_000, date(2000, 1, 1), 10_000), "day", zeros=True)
