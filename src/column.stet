@@ -1,14 +1,13 @@
 // Picks one column out of a CSV file, with a label for each of its rows, or for each period.
-import csv
 import time
 import unicode
-import ./cells { Cell, empty_cell }
+import ./cells { Cell }
 import ./choices { Choices, Grouping }
 import ./dates
-import ./lines
 import ./numbers
 import ./problems { Problem }
-import ./separators { Separator }
+import ./records { Record, split }
+import ./separators
 import ./totals
 
 // What one track shows. `cell` is its value in writing.
@@ -31,25 +30,20 @@ pub type Column {
 }
   claim @rows.size == @series.values.size
 
-data Record { number: Size, cells: List<Cell> }
-
-// A short row has left off its last cells, so they're empty.
-fn Record.cell(self, at: Size) -> read Cell { @cells.get(at) else empty_cell }
-
 pub fn read(file: [u8], choices: Choices) -> Column {
   text = (file.utf8() else fail Problem.not_utf8).trim_prefix("\u{feff}")
   separator = (choices.separator else separators.guess(text)) catch doubt {
     fail Problem.rival_separator(doubt.rival)
   }
 
-  records = read_records(text, separator) catch csv.ParseError(e) { fail Problem.malformed(e) }
+  records = split(text, separator)
   first = records.first() else fail Problem.no_rows
 
   has_header = choices.has_header else guess_header(records, choices)
   body = records[if has_header { 1 } else { 0 }..]
   (value_at, label_at) = find_columns(records, choices, has_header)
 
-  rows = body.map(record => record.row(value_at, label_at))
+  rows = body.map(record => row_of(record, value_at, label_at))
   if rows.is_empty() { fail Problem.no_rows }
 
   series = numbers.read_series(
@@ -71,7 +65,7 @@ pub fn read(file: [u8], choices: Choices) -> Column {
 
   entries = List.filled_by(body.size, at => totals.Entry {
     row: body[at].number,
-    date: body[at].date(label_at, grouping),
+    date: date_of(body[at], label_at, grouping),
     value: series.values[at],
   })
 
@@ -130,62 +124,21 @@ fn by_period(
   Column { title, is_guessed, rows, series: numbers.Series { values, places, mark }, grouping }
 }
 
-fn Record.label(self, label_at: Size?) -> read Cell {
-  if label_at is some(at) { @cell(at) } else { empty_cell }
-}
-
-fn Record.date(self, label_at: Size?, grouping: Grouping) -> time.Date {
-  label = @label(label_at).on_one_line()
+fn date_of(record: Record, label_at: Size?, grouping: Grouping) -> time.Date {
+  label = record.label(label_at).on_one_line()
   dates.read(label, grouping.date_order, grouping.unit.needs_day) catch reason {
-    fail Problem.bad_date(@number, reason)
+    fail Problem.bad_date(record.number, reason)
   }
 }
 
-fn Record.row(self, value_at: Size, label_at: Size?) -> Row {
-  label = @label(label_at)
+fn row_of(record: Record, value_at: Size, label_at: Size?) -> Row {
+  label = record.label(label_at)
   Row {
-    source: :row(@number),
-    label: if label.is_empty() { "row {@number}" } else { label.shown() },
-    cell: @cell(value_at).shown(),
+    source: :row(record.number),
+    label: if label.is_empty() { "row {record.number}" } else { label.shown() },
+    cell: record.cell(value_at).shown(),
   }
 }
-
-// Blank lines are skipped, except between the rows of a one-column file, where that's how a
-// spreadsheet writes a missing value.
-fn read_records(text: Str, separator: Separator) -> List<Record> {
-  strict = lines.as_strict_csv(text, separator.symbol)
-  strict_lines = strict.lines()
-  var reader = csv.reader_with_blank_lines(strict, separator.symbol)
-  var records = List<Record>(), blanks = List<Record>()
-  while reader.next() {
-    record = Record { number: reader.row_number, cells: reader.row.map(cell => Cell(cell)) }
-
-    // The line itself tells a blank from a quoted cell that's empty.
-    if record.cells is [only]
-        and only.is_empty()
-        and lines.is_blank(strict_lines[reader.line - 1]) {
-      blanks.push(record)
-      continue
-    }
-
-    if records.first() is some(first) {
-      // An unquoted 1,200 splits in two, and would otherwise be stitched as 1.
-      width = first.cells.size
-      if record.cells.size > width and record.cells[width..].any(cell => not cell.is_empty()) {
-        fail Problem.extra_cells(record.number)
-      }
-
-      if width == 1 { records.extend(blanks) }
-    }
-
-    blanks.clear()
-    records.push(record)
-  }
-
-  records
-}
-
-fn Record.names(self) -> List<Text> { @cells.map(cell => cell.on_one_line()) }
 
 fn find_name(first: Record, wanted: Str) -> Size? {
   (name, names) = (Cell(wanted).on_one_line(), first.names())

@@ -1,5 +1,5 @@
 import big { Integer }
-import ./reading { Padding, Sheet, file_of, outcome, summary }
+import ./reading { Sheet, file_of, outcome, summary }
 
 test "the columns are guessed" {
   expect summary("month,sales,cost\nJan,5,1\nFeb,6,2\n") == "sales: Jan=5 Feb=6"
@@ -67,25 +67,6 @@ test "a missing value in the first row isn't lost as a header" {
   expect summary("Jan,\nFeb,6\n") == "Column 2: Jan= Feb=6"
 }
 
-test "a blank line is a missing value only inside a one-column file" {
-  expect summary("\nv\n1\n\n3\n\n\n") == "v: row 3=1 row 4= row 5=3"
-  expect summary("v\n1\n\"\"\n") == "v: row 2=1 row 3="
-  expect summary("k,v\na,1\n\nb\n,\nc,3,\n") == "v: a=1 b= row 5= c=3"
-}
-
-test "a line of spaces is a blank line" {
-  expect summary("k,v\na,1\n \nb,2\n  ") == "v: a=1 b=2"
-  expect summary(" \nk,v\na,1\n") == "v: a=1"
-}
-
-test "a spreadsheet's export is read" {
-  expect summary("\u{feff}\"k\",v\r\n\"two\r\nlines\", \"1,200\"\r\n5\" nail,2\r\n")
-    == "v: two lines=1,200 5\" nail=2"
-  expect summary("k\tv\na\t1\n") == "v: a=1"
-  expect read("k;v\na;1,500\n", Choices {}).series.mark == :comma
-  expect summary("v\n1,5\n", Choices { separator: :semicolon }) == "v: row 2=1,5"
-}
-
 test "a file that can't be stitched is refused" {
   expect read([0xff], Choices {}) fails :not_utf8
   expect summary(each("", "\n\n", "\t\n")) fails :no_rows
@@ -95,19 +76,6 @@ test "a file that can't be stitched is refused" {
   expect summary("k,v\na,1\nb,1,200\n") fails :extra_cells(3)
   expect summary("k,v\na,1\nb,1e5000\n") fails :out_of_range(3)
   expect summary("k,v\na,1\n", Choices { values: each("w", "0", "3") }) fails :no_such_column(_, _)
-}
-
-test "every row comes through, in order" (cells: List<(Text, i16?)>) {
-  if cells.is_empty() { return }
-  var writer = csv.Writer.for_programs(',')
-  writer.write_row(["label", "value"])
-  written = cells.map(((_, value)) => value.map(number => "{number}") else "")
-  for at, (label, _) in cells { writer.write_row([label, written[at]]) }
-
-  column = read(writer.take_text(), Choices { values: "value", separator: :comma })
-  expect column.rows.map(row => row.cell) == written
-  expect column.series.values
-    == cells.map(((_, value)) => value.map(number => Integer.from_int(number)))
 }
 
 // Expects each row of the sheet once, with its value and its label from the right columns.
@@ -137,17 +105,6 @@ test "a header isn't stitched, if either column is chosen by its name" (sheet: S
   column = read("shop,{name},cost\n" + file_of(sheet), Choices { values, labels })
   expect column.title == name
   expect_rows(column, sheet, 1, 0)
-}
-
-test "blank lines change nothing in a file of several columns" (paddings: [Padding; 5]) {
-  (separator, ending) = (each(",", ";", "\t", "|"), each("\n", "\r\n", "\r"))
-  half = if separator == "," { ".5" } else { ",5" }
-  var file = paddings[4].written(ending)
-  for at, (label, value) in [("k", "v"), ("a", "1{half}"), ("b", ""), ("c", "2{half}")] {
-    file.add("{label}{separator}{value}{ending}{paddings[at].written(ending)}")
-  }
-
-  expect summary(file) == "v: a=1{half} b= c=2{half}"
 }
 
 // None of these is a word, so they make columns that are numbers, empty or some of each.
@@ -364,66 +321,4 @@ test "the header is guessed from the stitched column, and not from the labels" {
 test "the header settles whether the labels were given by name or by number" {
   expect summary("k,v,2\na,5,6\n", Choices { labels: "2" }) == "v: 6=5"
   expect summary("Jan,1\nFeb,2\n", Choices { labels: "1" }) == "Column 2: Jan=1 Feb=2"
-}
-
-// What may stand between two digits, or around them. A direction mark is dropped, so it's no gap.
-table Gap        | written: Str | kind: GapKind {
-  space          | " "          | :space
-  no_break       | "\u{a0}"     | :space
-  thin           | "\u{2009}"   | :space
-  narrow         | "\u{202f}"   | :space
-  ideographic    | "\u{3000}"   | :space
-  tab            | "\t"         | :divider
-  line_feed      | "\n"         | :divider
-  carriage       | "\r"         | :divider
-  vertical_tab   | "\u{b}"      | :divider
-  form_feed      | "\u{c}"      | :divider
-  next_line      | "\u{85}"     | :divider
-  line_separator | "\u{2028}"   | :divider
-  paragraph      | "\u{2029}"   | :divider
-  direction_mark | "\u{202a}"   | :unseen
-}
-
-type GapKind = space | divider | unseen
-
-fn text_of(gaps: [Gap]) -> Text { gaps.map(gap => gap.written).join("") }
-
-// Tries the cell with quotes, and also without them unless it has an LF.
-fn expect_joined_only_by_one_space(between: [Gap], around: [Gap]) {
-  seen = between.filter(gap => gap.kind is not :unseen)
-  is_number = seen.is_empty() or (seen is [only] and only.kind is :space)
-
-  padding = text_of(around)
-  cell = "{padding}${padding}120{text_of(between)}130{padding}"
-  written = if cell.has('\n') or each(true, false) { "\"{cell}\"" } else { cell }
-  ending = each("\n", "\r\n")
-  file = "k|v|w{ending}a|{written}|5{ending}"
-
-  column = read(file, Choices { values: "v", separator: :bar })
-  expect column.series.values == [if is_number { some(Integer.from_int(120_130)) } else { none }]
-  expect column.rows[0].cell.ends_with(if seen.is_empty() { "120130" } else { "120 130" })
-  expect read(file, Choices { separator: :bar }).title == if is_number { "v" } else { "w" }
-}
-
-test "digits are one number only if at most one space parts them" (
-  between: List<Gap>,
-  around: List<Gap>,
-) {
-  expect_joined_only_by_one_space(between, around)
-}
-
-test "each gap, and each two gaps, join digits only if they come to one space" {
-  first = each(Gap.all)
-  expect_joined_only_by_one_space(
-    if each(true, false) { [first] } else { [first, each(Gap.all)] },
-    [],
-  )
-}
-
-test "a name or a date is still read on one line" {
-  file = "\"the\nday\",\"net  \tsales\"\n\"2026-03-09\t9:30\",5\n"
-  grouping = Grouping { unit: :day }
-  expect summary(file, Choices { values: "Net sales", labels: "the  day", grouping })
-    == "net sales: 2026-03-09=5"
-  expect outcome(file, Choices { values: "x" }).ends_with("has: the day, net sales")
 }
