@@ -50,7 +50,7 @@ fn expect_joined_only_by_one_space(between: [Gap], around: [Gap]) {
 
   column = read(file, Choices { values: "v", separator: :bar })
   expect column.series.values == [if is_number { some(Integer.from_int(120_130)) } else { none }]
-  expect column.rows[0].cell.ends_with(if seen.is_empty() { "120130" } else { "120 130" })
+  expect column.tracks[0].value_text.ends_with(if seen.is_empty() { "120130" } else { "120 130" })
   expect read(file, Choices { separator: :bar }).title == if is_number { "v" } else { "w" }
 }
 

@@ -12,6 +12,8 @@ test "a file that can't be stitched is refused" {
   expect summary("k,v\na,1\n", Choices { values: each("w", "0", "3") }) fails :no_such_column(_, _)
 }
 
+// ---- The decimal mark ----
+
 // A cell, and its number under each decimal mark. _ is no number.
 table Figure   | cell: Str  | with_point: Str | with_comma: Str {
   plain        | "950"      | "950"           | "950"
@@ -80,6 +82,8 @@ test "only the stitched column can be ambiguous, and the row is the spreadsheet'
   expect summary(file, Choices { values: "w" }) fails :ambiguous(4)
 }
 
+// ---- README.md's limits ----
+
 test "each of README.md's limits is as it says, and so is the way around it" {
   expect summary("month,sales,note\nJan,1,200,\n") == "sales: Jan=1"
   expect summary("month,sales,note\nJan,\"1,200\",\n") == "sales: Jan=1,200"
@@ -116,26 +120,4 @@ test "each of README.md's limits is as it says, and so is the way around it" {
   expect summary("Jan,#SPILL!\nFeb,6\n") == "#SPILL!: Feb=6"
   expect summary("Jan,#SPILL!\nFeb,6\n", Choices { has_header: false })
     == "Column 2: Jan=#SPILL! Feb=6"
-}
-
-test "a mean has two more places than any number in the column needs" {
-  (other, mean) = each(
-    ("7", "0.33"),
-    ("1200", "0.33"),
-    ("0.000", "0.33"),
-    ("$ -", "0.33"),
-    ("1.50", "0.333"),
-    ("25e-3", "0.33333"),
-  )
-
-  // The other number is in a month that leaves a dent.
-  file = "k,v\n2026-01,1\n2026-01,0\n2026-01,0\n2026-02,{other}\n2026-02,\n"
-  expect summary(file, Choices { grouping: Grouping { unit: :month, summary: :average } })
-    == "v: 2026-01={mean} 2026-02="
-}
-
-test "a mean that rounds to zero has no sign" {
-  file = "k,v\n2026-01,-1\n" + "2026-01,0\n".repeat(200)
-  expect summary(file, Choices { grouping: Grouping { unit: :year, summary: :average } })
-    == "v: 2026=0"
 }

@@ -105,14 +105,14 @@ fn Dune.procession(self, story: Story, ridge: Ridge) -> Html {
   "<g class=\"ridge\" transform=\"matrix(1 0 {shear} 1 0 {ridge.baseline})\">\n{figures}</g>\n"
 }
 
-// The figure after the last row's is the snake.
+// The figure after the last track's is the snake.
 fn Dune.draw_figure(self, story: Story, at: Size) -> Html {
   spot = @layout.spots[at]
   if at == @lengths.size {
     return "<g class=\"snake\" transform=\"translate({spot.left} 0)\">{snake.draw(story.mishaps)}</g>\n"
   }
 
-  marks = track.draw(story.column.rows[at], story.letters[at], @lengths[at])
+  marks = track.draw(story.column.tracks[at], story.letters[at], @lengths[at])
   "<g class=\"track\" transform=\"translate({on_ridge(spot, track.stem_x).text()})\">{marks}</g>\n"
 }
 

@@ -3,11 +3,11 @@ import ./reading { Sheet, file_of, outcome, summary }
 
 // Expects each row of the sheet once, with its value and its label from the right columns.
 fn expect_rows(column: Column, sheet: Sheet, value_at: Size, label_at: Size) {
-  expect column.rows.map(row => row.cell) == sheet.map(row => row[value_at].written())
-  for at, row in column.rows {
+  expect column.tracks.map(track => track.value_text) == sheet.map(row => row[value_at].written())
+  for at, track in column.tracks {
     label = sheet[at][label_at].written()
-    :row(number) = row.source else panic("the rows aren't grouped")
-    expect row.label == if label.is_empty() { "row {number}" } else { label }
+    :row(number) = track.source else panic("the rows aren't grouped")
+    expect track.label == if label.is_empty() { "row {number}" } else { label }
   }
 }
 
@@ -162,7 +162,7 @@ test "an empty column doesn't label the rows" {
 test "labels come from the words, whatever columns come before them" (sheet: Sheet) {
   var file: Text = each("", "v,a,b,c,month\n")
   for line in file_of(sheet).lines() { file.add("5,{line},Jan\n") }
-  expect read(file, Choices { values: "1" }).rows.map(row => row.label)
+  expect read(file, Choices { values: "1" }).tracks.map(track => track.label)
     == List.filled(sheet.size, "Jan")
 }
 
@@ -190,6 +190,7 @@ test "a spreadsheet's error counts as #N/A does, in every guess" (sheet: Sheet) 
 test "with no header, a column that starts with an error keeps every row" (sheet: Sheet) {
   error = each(spreadsheet_errors)
   column = read("1,{error},1\n" + file_of(sheet), Choices { values: "2" })
-  expect column.rows.map(row => row.cell) == [error] + sheet.map(row => row[1].written())
+  expect column.tracks.map(track => track.value_text)
+    == [error] + sheet.map(row => row[1].written())
   expect column.series.values[0] is none
 }

@@ -5,14 +5,14 @@ import ./column
 // The title, and then each track's label and value.
 pub fn summary(file: Str, choices: Choices = Choices {}) -> Text {
   found = column.read(file, choices)
-  "{found.title}: " + found.rows.map(row => "{row.label}={row.cell}").join(" ")
+  "{found.title}: " + found.tracks.map(track => "{track.label}={track.value_text}").join(" ")
 }
 
 // All that's made of a file, but for how its cells are written.
 pub fn outcome(file: Str, choices: Choices = Choices {}) -> Text {
   found = column.read(file, choices) catch problem { return problem.message() }
   values = found.series.values.map(value => value.map(units => units.decimal()) else "_")
-  "{found.title} {found.rows.map(row => (row.source, row.label))} {values}"
+  "{found.title} {found.tracks.map(track => (track.source, track.label))} {values}"
 }
 
 // Small numbers are also the numbers of columns.

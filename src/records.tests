@@ -19,7 +19,7 @@ test "every row comes through, in order" (cells: List<(Text, i16?)>) {
   for at, (label, _) in cells { writer.write_row([label, written[at]]) }
 
   column = read(writer.take_text(), Choices { values: "value", separator: :comma })
-  expect column.rows.map(row => row.cell) == written
+  expect column.tracks.map(track => track.value_text) == written
   expect column.series.values
     == cells.map(((_, value)) => value.map(number => Integer.from_int(number)))
 }

@@ -1,10 +1,11 @@
 // What happened to the snake on its way along a column, in letters and in words.
 import big { Integer }
 import ./accidents { Letter, Mark }
-import ./column { Column, Row }
+import ./column { Column }
 import ./numbers
+import ./trail { Track }
 
-// An accident at the column's row `at`.
+// An accident at the column's track `at`.
 pub data Mishap { at: Size, letter: Letter, label: Text, cause: Text }
 
 pub type Story {
@@ -15,19 +16,19 @@ pub type Story {
 
 pub fn tell(take column: Column) -> Story {
   claim identical(result.column, old column)
-  claim result.letters.size == (old column).rows.size
+  claim result.letters.size == (old column).tracks.size
   claim result.letters == accidents.walk((old column).series.values).map(mark => mark.letter())
   claim every at, letter in result.letters {
     letter == accidents.letter_due(result.column.series.values, at)
   }
 
-  // Each accident is explained under its own row's label, and nothing else is.
+  // Each accident is explained under its own track's label, and nothing else is.
   claim result.mishaps.size == result.letters.count(letter => letter != :j)
   claim every mishap in result.mishaps {
     mishap.at < result.letters.size
       and mishap.letter == result.letters[mishap.at]
       and mishap.letter != :j
-      and mishap.label == result.column.rows[mishap.at].label
+      and mishap.label == result.column.tracks[mishap.at].label
   }
 
   claim every i in 1..result.mishaps.size { result.mishaps[i - 1].at < result.mishaps[i].at }
@@ -36,7 +37,7 @@ pub fn tell(take column: Column) -> Story {
   for at, mark in accidents.walk(column.series.values) {
     letters.push(mark.letter())
     if cause_of(mark, column, at) is some(cause) {
-      mishaps.push(Mishap { at, letter: mark.letter(), label: column.rows[at].label, cause })
+      mishaps.push(Mishap { at, letter: mark.letter(), label: column.tracks[at].label, cause })
     }
   }
 
@@ -46,17 +47,17 @@ pub fn tell(take column: Column) -> Story {
 fn cause_of(mark: Mark, column: Column, at: Size) -> Text? {
   claim (result is none) == (mark is :stride)
 
-  rows = column.rows
-  cell = rows[at].cell
+  tracks = column.tracks
+  value = tracks[at].value_text
   match mark {
     :stride => none
     :too_high(fence) =>
-      "Startled by {cell}: anything over {fence_text(fence, column.series)} is an outlier here."
+      "Startled by {value}: anything over {fence_text(fence, column.series)} is an outlier here."
     :too_low(fence) =>
-      "Startled by {cell}: anything under {fence_text(fence, column.series)} is an outlier here."
+      "Startled by {value}: anything under {fence_text(fence, column.series)} is an outlier here."
     :repeat(run) => {
       noun = column.grouping?.unit.name else "row"
-      "Dozed off: it's {cell} for {counted(run.end - run.first, noun)} running, {rows[run.first].label} to {rows[run.end - 1].label}."
+      "Dozed off: it's {value} for {counted(run.end - run.first, noun)} running, {tracks[run.first].label} to {tracks[run.end - 1].label}."
     }
     :reversal(trend) => {
       (turn, course) = if trend.direction is :rise {
@@ -65,17 +66,17 @@ fn cause_of(mark: Mark, column: Column, at: Size) -> Text? {
         ("up", "falling")
       }
 
-      start = rows[trend.first]
-      "Skidded {turn} to {cell}, after {course} from {start.cell} ({start.label}) to {rows[at - 1].cell}."
+      start = tracks[trend.first]
+      "Skidded {turn} to {value}, after {course} from {start.value_text} ({start.label}) to {tracks[at - 1].value_text}."
     }
-    :missing => "Fell flat on its face: {why_missing(rows[at])}."
+    :missing => "Fell flat on its face: {why_missing(tracks[at])}."
   }
 }
 
-fn why_missing(row: Row) -> Text {
-  match row.source {
-    :row(_) if row.cell.is_empty() => "the value is missing"
-    :row(_) => "“{row.cell}” isn't a number"
+fn why_missing(track: Track) -> Text {
+  match track.source {
+    :row(_) if track.value_text.is_empty() => "the value is missing"
+    :row(_) => "“{track.value_text}” isn't a number"
     :period(tally) if tally.numberless_row is some(number) => "row {number} has no number"
     :period(_) => "nothing is dated then"
   }
@@ -93,7 +94,7 @@ fn fence_text(eighths: Integer, series: numbers.Series) -> Text {
 
 // A row's label has its number too, since labels can repeat. A period's has its count of rows.
 pub fn Story.heading(self, mishap: Mishap) -> Text {
-  detail = match @column.rows[mishap.at].source {
+  detail = match @column.tracks[mishap.at].source {
     :row(number) => "row {number}"
     :period(tally) => if tally.row_count == 0 { "no rows" } else { counted(tally.row_count, "row") }
   }
@@ -108,8 +109,7 @@ pub fn Story.subtitle(self) -> Text {
     @column.grouping else return "{tracks.with_noun("row")}, {mishaps.with_noun("mishap")}"
 
   stitched = counted(tracks, "{grouping.unit.adjective} {grouping.summary.noun}")
-  row_count = @column.rows.sum(row => row.source.row_count())
-  "{stitched} from {counted(row_count, "row")}, {counted(mishaps, "mishap")}"
+  "{stitched} from {counted(@column.row_count, "row")}, {counted(mishaps, "mishap")}"
 }
 
 // The letters on one line, and then a line for each mishap.

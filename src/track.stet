@@ -1,13 +1,13 @@
-// One row's mark: a stem, the letter at its foot, and the row's label and value under that.
+// Draws one track: a stem, the letter at its foot, and its label and value under that.
 import decimal
 import markup
 import unicode
 import ./accidents { Letter }
-import ./column { Row }
 import ./layout { Figure }
 import ./lettering
 import ./stems
 import ./thread { Color, Point, arc, floss, satin }
+import ./trail { Track }
 
 // A track stays inside a lane this wide, with its stem this far from the left.
 pub const lane_width = 80
@@ -50,7 +50,7 @@ table Stem | color: Color {
 }
 
 // Draws the track with its stem starting at the origin. A missing value has no length.
-pub fn draw(row: Row, letter: Letter, length: Int?) -> Html {
+pub fn draw(track: Track, letter: Letter, length: Int?) -> Html {
   signed = length else 0
   stem: Stem = if signed < 0 { :hanging } else { :standing }
   shaft: Html = if length is none { "" } else { draw_stem(stem, signed) }
@@ -62,8 +62,8 @@ pub fn draw(row: Row, letter: Letter, length: Int?) -> Html {
   }
 
   """
-    <title>{row.label}: {row.cell}</title>{shaft}
-    <g transform="translate(0 {pixels(max(-signed, 0))})">{foot}{caption(row.label, 74)}{caption(row.cell, 90)}</g>{knot}
+    <title>{track.label}: {track.value_text}</title>{shaft}
+    <g transform="translate(0 {pixels(max(-signed, 0))})">{foot}{caption(track.label, 74)}{caption(track.value_text, 90)}</g>{knot}
     """
 }
 

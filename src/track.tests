@@ -1,7 +1,8 @@
 import ./read_back { attribute, content, pieces_after, point }
 
 fn drawn(letter: Letter, length: Int?) -> Text {
-  draw(Row { source: :row(2), label: "a very long label", cell: "<5>" }, letter, length).xml()
+  draw(Track { source: :row(2), label: "a very long label", value_text: "<5>" }, letter, length)
+    .xml()
 }
 
 test "a stem stands on the ridge, with its foot just under it" {
@@ -66,7 +67,7 @@ test "the value is on a line of its own, under the label" {
 
 // No monospace font has Malayalam, so its width depends on the viewer's other fonts.
 test "a caption in another font is held to its lane" {
-  svg = draw(Row { source: :row(2), label: "ഇരുപത്തിയഞ്ച് ഔഷധങ്ങൾ", cell: "7" }, :j, 0).xml()
+  svg = draw(Track { source: :row(2), label: "ഇരുപത്തിയഞ്ച് ഔഷധങ്ങൾ", value_text: "7" }, :j, 0).xml()
   label = pieces_after(svg, "<text")[0]
   expect label.contains("textLength") and attribute(label, "textLength") <= F64(lane_width)
 }
