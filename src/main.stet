@@ -73,29 +73,7 @@ fn Options.choices(self) -> Choices {
   }
 }
 
-type Failure =
-  | bad_data(Problem)
-  | would_overwrite
-  | not_our_output(name: Text)
-  | read_failed(io.Error)
-  | write_failed(io.Error)
-
-fn read_input(input: Path?, output: Path?) -> List<u8> {
-  if input is some(source) and output is some(target) and io.is_same_file(source, target) {
-    fail Failure.would_overwrite
-  }
-
-  io.reader_or_stdin(input).read_all()
-}
-
-// Standard input has no name to compare, so the file that it came from is known by its contents.
-// One that we may not read is left for `replacing.is_safe` to refuse.
-fn holds_input(target: Path, input: [u8]) -> Bool {
-  io.stat(target) is some(found)
-    and found.kind is :file
-    and found.size == input.size
-    and ((io.read(target) == input) catch io.Error { reason: :denied, .. } { false })
-}
+type Failure = bad_data(Problem) | read_failed(io.Error) | write_failed(io.Error)
 
 fn run(options: Options) {
   // Nothing is saved until the output has been found not to be the file that was named.
@@ -108,29 +86,23 @@ fn run(options: Options) {
   // Nor until it has been found not to hold the data that's stitched.
   claim before io.save_or_print(saved_at, _) {
     if saved_at is some(target) {
-      any column.read(input, _) returned _ { holds_input(target, input) returned false }
+      any column.read(bytes, _) returned _ { replacing.holds_input(target, bytes) returned false }
     }
   }
 
   // Nor until it has been found to hold nothing else of the user's.
   claim before io.save_or_print(saved_at, _) {
-    if saved_at is some(target) { last replacing.is_safe(target) returned true }
+    if saved_at is some(target) { last replacing.is_replaceable(target) returned true }
   }
 
-  output = options.out?.path()
-  file = read_input(options.file?.path(), output) catch io.Error(e) { fail Failure.read_failed(e) }
+  (input, output) = (options.file?.path(), options.out?.path())
+  replacing.check_before_reading(input, output) catch io.Error(e) { fail Failure.read_failed(e) }
+  file = io.reader_or_stdin(input).read_all() catch e { fail Failure.read_failed(e) }
   chosen = column.read(file, options.choices()) catch e { fail Failure.bad_data(e) }
   tale = story.tell(chosen)
 
   result = if options.letters { as_plain_text(tale) } else { picture.embroider(tale) }
-  if output is some(target) {
-    is_input = holds_input(target, file) catch e { fail Failure.write_failed(e) }
-    if is_input { fail Failure.would_overwrite }
-
-    is_safe = replacing.is_safe(target) catch e { fail Failure.write_failed(e) }
-    if not is_safe { fail Failure.not_our_output(target.display()) }
-  }
-
+  replacing.check_before_saving(file, output) catch io.Error(e) { fail Failure.write_failed(e) }
   io.save_or_print(output, add => add(result)) catch e { fail Failure.write_failed(e) }
 
   // Unlike the picture, the letters have no title to give a wrong guess away.
@@ -152,14 +124,10 @@ fn main() -> u8 {
   options = cli.read<Options>("sidewinder") catch e { return cli.report(e) }
   run(options) catch failure {
     return match failure {
-      :bad_data(problem) => report_error(1, problem.message())
-      :would_overwrite => report_error(2, "--out names the CSV file itself, or a copy of it")
-      :not_our_output(name) => report_error(
-        2,
-        "'{name}' doesn't look like this tool's output; remove it or choose another name",
-      )
-      :read_failed(e) => report_error(2, "{e}")
-      :write_failed(e) => report_error(3, "couldn't write the output: {e}")
+      Failure(:bad_data(problem)) => report_error(1, problem.message())
+      replacing.Refusal(refusal) => report_error(2, refusal.message())
+      Failure(:read_failed(e)) => report_error(2, "{e}")
+      Failure(:write_failed(e)) => report_error(3, "couldn't write the output: {e}")
     }
   }
 

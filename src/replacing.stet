@@ -1,4 +1,10 @@
-// Decides whether a save may go ahead, by looking at what's in its way.
+// Decides whether a save may go ahead. There are three checks, and the first to refuse is reported:
+// 1. The output isn't the file that was named as the input, under any name.
+// 2. It doesn't hold the bytes that were read.
+// 3. Anything that it does hold looks like this tool's own work.
+//
+// The first comes before the input is read. The others come last of all, just before the save, so
+// data that can't be stitched is reported ahead of them.
 import io
 import system { Disk }
 
@@ -6,8 +12,40 @@ const picture_start = "<svg"
 const letters = ascii_set("JOWZ_")
 const mishap_letters = ascii_set("OWZ_")
 
+pub type Refusal = is_input | not_our_output(name: Text)
+
+pub fn Refusal.message(self) -> Text {
+  match self {
+    :is_input => "--out names the CSV file itself, or a copy of it"
+    :not_our_output(name) =>
+      "'{name}' doesn't look like this tool's output; remove it or choose another name"
+  }
+}
+
+// With no path, the input or the output is a standard stream.
+pub fn check_before_reading(input: Path?, output: Path?) {
+  if input is some(source) and output is some(target) and io.is_same_file(source, target) {
+    fail Refusal.is_input
+  }
+}
+
+pub fn check_before_saving(input: [u8], output: Path?) {
+  target = output else return
+  if holds_input(target, input) { fail Refusal.is_input }
+  if not is_replaceable(target) { fail Refusal.not_our_output(target.display()) }
+}
+
+// Standard input has no name to compare, so the file that it came from is known by its contents.
+// One that we may not read is left for `is_replaceable` to refuse.
+fn holds_input(target: Path, input: [u8]) -> Bool {
+  io.stat(target) is some(found)
+    and found.kind is :file
+    and found.size == input.size
+    and ((io.read(target) == input) catch io.Error { reason: :denied, .. } { false })
+}
+
 // True if a save would replace nothing, or only this tool's own picture or letters.
-pub fn is_safe(target: Path) -> Bool {
+fn is_replaceable(target: Path) -> Bool {
   found = io.stat(target) else return true
   if found.kind is not :file or found.size == 0 or is_stream(target) { return true }
 
