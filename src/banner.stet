@@ -3,12 +3,27 @@ import markup
 import unicode
 import ./lettering
 import ./story { Story }
-import ./thread { Point, crosses, floss }
+import ./thread { Color, Point, crosses, floss }
 
 pub const height = 130
 
 // The room at each end for an ornament.
 const ornament_room = 130
+
+// An ornament is this far from its end of the banner and from the top, and has crosses of this
+// size.
+const ornament_margin = 30.0
+const ornament_top = 22.0
+const ornament_cell = 7.0
+
+// How far down the text is. A stitched title is centered on its line, and type stands on its own.
+const stitched_title_middle = 57.0
+const typed_title_baseline = 70
+const subtitle_baseline = 116
+
+// The sizes that the title's crosses may have. Smaller ones couldn't be seen.
+const min_title_cell = 4
+const max_title_cell = 9.0
 
 // Blocks of glyphs side by side, each under a line that names them. The last glyph is the space.
 const alphabet: Str = embed "alphabet.txt"
@@ -41,25 +56,28 @@ fn chart_of(text: Str) -> List<Text>? {
 pub fn draw(story: Story, width: Size) -> Html {
   """
     {title(story.column.title, width)}
-    {lettering.line(story.subtitle(), :remark, width / 2, 116)}
-    {cactus(Point(30.0, 22.0))}{sun(Point(F64(width - 121), 22.0))}
+    {lettering.line(story.subtitle(), :remark, width / 2, subtitle_baseline)}
+    {cactus(left: ornament_margin)}{sun(right: F64(width) - ornament_margin)}
     """
 }
 
 // A name that can't be charted, or whose crosses would be too small to see, is set in type.
 fn title(name: Str, width: Size) -> Html {
   room = width - 2 * ornament_room
-  if chart_of(name) is some(chart) and 4 * chart[0].size <= room {
-    cell = min(9.0, F64(room) / F64(chart[0].size))
-    corner =
-      Point((F64(width) - cell * F64(chart[0].size - 1)) / 2.0, 57.0 - cell * F64(glyph_rows) / 2.0)
+  if chart_of(name) is some(chart) and min_title_cell * chart[0].size <= room {
+    cell = min(max_title_cell, F64(room) / F64(chart[0].size))
+    corner = Point(
+      (F64(width) - cell * F64(chart[0].size - 1)) / 2.0,
+      stitched_title_middle - cell * F64(glyph_rows) / 2.0,
+    )
     return floss(crosses(chart, '#', corner, cell), :madder, cell / 3.0)
   }
 
-  lettering.line(unicode.truncate(name, room / 20), :title, width / 2, 70)
+  fitted = unicode.truncate(name, lettering.Style.title.columns_in(room))
+  lettering.line(fitted, :title, width / 2, typed_title_baseline)
 }
 
-fn cactus(corner: Point) -> Html {
+fn cactus(left: F64) -> Html {
   chart: List<Text> = [
     ".....oo.....",
     ".....##.....",
@@ -76,10 +94,10 @@ fn cactus(corner: Point) -> Html {
     "....####....",
   ]
 
-  "{floss(crosses(chart, '#', corner, 7.0), :moss, 2.6)}{floss(crosses(chart, 'o', corner, 7.0), :madder, 2.6)}"
+  ornament(chart, left, body: :moss, trim: :madder)
 }
 
-fn sun(corner: Point) -> Html {
+fn sun(right: F64) -> Html {
   chart: List<Text> = [
     "......o......",
     ".o....o....o.",
@@ -96,5 +114,14 @@ fn sun(corner: Point) -> Html {
     "......o......",
   ]
 
-  "{floss(crosses(chart, '#', corner, 7.0), :gold, 2.6)}{floss(crosses(chart, 'o', corner, 7.0), :pumpkin, 2.6)}"
+  ornament(chart, right - F64(chart[0].size) * ornament_cell, body: :gold, trim: :pumpkin)
+}
+
+// The chart has # for the body, and o for the trim.
+fn ornament(chart: [Text], left: F64, body: Color, trim: Color) -> Html {
+  (corner, thickness) = (Point(left, ornament_top), 2.6)
+  Html.join([
+    floss(crosses(chart, '#', corner, ornament_cell), body, thickness),
+    floss(crosses(chart, 'o', corner, ornament_cell), trim, thickness),
+  ])
 }

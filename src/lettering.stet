@@ -26,6 +26,11 @@ pub const style_sheet: Html = """
 // The width of a monospace character, as a share of the font's size.
 const character_width = 0.6
 
+// How many characters fit across `room`. Each is given whole pixels, so there's a little to spare.
+pub fn Style.columns_in(self, room: Int) -> Int {
+  room / ((@size * character_width).ceil().to_int() else panic("a font's size is finite"))
+}
+
 // Beyond ASCII, a viewer may fall back on a font of any width. So such a line is squeezed or
 // stretched to the length that it would have in monospace, which is the room that it was given.
 pub fn line(text: Str, style: Style, x: Int, y: Int) -> Html {

@@ -3,7 +3,7 @@
 import markup
 import unicode
 import unicode/wrapping
-import ./lettering
+import ./lettering { Style }
 import ./story { Mishap, Story }
 import ./thread { Point, crosses, floss }
 
@@ -15,9 +15,6 @@ const min_note_width = 400
 const icon_width = 50
 const line_height = 19
 const note_gap = 14
-
-// A character of the notes' font is 0.6 of its size across, and this leaves a little to spare.
-const column_width = 9
 
 // The lines of one mishap's explanation.
 data Note { mishap: Mishap, heading: List<Text>, cause: List<Text> }
@@ -34,11 +31,11 @@ pub fn notes(story: Story, width: Size) -> Panel {
 
   per_row = (width - 2 * padding) / min_note_width
   note_width = (width - 2 * padding) / per_row
-  columns = (note_width - icon_width - note_gap) / column_width
+  text_width = note_width - icon_width - note_gap
   all = story.mishaps.map(mishap => Note {
     mishap,
-    heading: wrap(story.heading(mishap), columns),
-    cause: wrap(mishap.cause, columns),
+    heading: wrap(story.heading(mishap), Style.heading.columns_in(text_width)),
+    cause: wrap(mishap.cause, Style.cause.columns_in(text_width)),
   })
 
   var drawn = List<Html>(), top = padding
@@ -65,7 +62,7 @@ fn draw_note(note: Note, left: Size, top: Size) -> Html {
     """
 }
 
-fn draw_lines(lines: [Text], style: lettering.Style, lines_above: Size) -> List<Html> {
+fn draw_lines(lines: [Text], style: Style, lines_above: Size) -> List<Html> {
   List.filled_by(lines.size, at => {
     y = (lines_above + at + 1) * line_height - 5
     lettering.line(lines[at], style, icon_width, y)

@@ -12,6 +12,9 @@ const bend_radius = 33
 const tail_length = 96
 const neck_length = 84
 
+// About how far it is along the spine from the tail's tip, around its curl, to the first fold.
+const folds_start = 150.0
+
 // The head's room above the ridge, and to the right of the neck.
 const head_rise = 190
 const head_reach = 96
@@ -82,7 +85,7 @@ fn bandages(body: Body, poses: [Pose], mishaps: [Mishap]) -> List<Bandage> {
   claim every at, bandage in result { bandage.letter == mishaps[at].letter }
 
   List.filled_by(mishaps.size, at => {
-    distance = 150.0 + F64(body.length_of_folds()) * (F64(at) + 0.5) / F64(mishaps.size)
+    distance = folds_start + F64(body.length_of_folds()) * (F64(at) + 0.5) / F64(mishaps.size)
     index = (distance / stitch_spacing).round().to_int() else panic("a distance is finite")
     Bandage { pose: poses[index], letter: mishaps[at].letter }
   })

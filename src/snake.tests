@@ -18,6 +18,11 @@ test "bandages keep apart, and off the head" {
   }
 }
 
+test "the folds start where the tail has curled round to the first" {
+  pose = thread.poses_along(Body.wearing(0).spine(), folds_start)[1]
+  expect (pose.at.x - F64(fold_x(0))).abs() < 1.0
+}
+
 test "the snake stays in its bed" {
   count = each(0, 8, 300)
   bed = figure(count)

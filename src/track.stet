@@ -17,8 +17,7 @@ pub const stem_x = 44
 const foot_room = 100
 const knot_room = 12
 
-// The most characters that fit across a lane.
-const caption_columns = 11
+const caption_columns = lettering.Style.caption.columns_in(lane_width)
 
 // The room around the point where the stem meets the ridge.
 pub fn figure(length: Int?) -> Figure {
