@@ -1,43 +1,9 @@
 # The Snake Trips on Outliers
 
-Turns a CSV column into an embroidered dune, saved as an SVG. A sidewinder prints one track per row,
-with a stem as long as the value, and falls over whatever is odd. The border explains each mishap,
-and the snake lies at the far end with a bandage for each.
-
-    stet build
-    tmp/main examples/sales.csv -o tmp/sales.svg    # open it in a browser
-    tmp/main examples/sales.csv --letters           # JJJZZZJOW_OJ, and why
-    seq -5 20 | tmp/main > tmp/calm.svg
-
-It guesses the separator, the header, the column, the labels and the decimal mark. `--separator`,
-`--header`, `--column`, `--label` and `--decimal` override those, as `--help` explains. It exits with
-1 for data that it can't stitch, 2 for a wrong option or a file that it can't read or won't replace,
-and 3 if it can't write.
-
-Without `--separator`, a file that would be split at commas is refused if every row also has a
-semicolon outside quotes, as `0,5;1,25` does. So is one with a tab in every row, or a bar. The header
-counts as a row, and blank lines don't. Say which you mean, as with `--separator semicolon`.
-
-The column that `--label` names is never guessed to be the values, though `--column` may name it. If no
-other column is mostly numbers, the file is refused. The picture's title names the stitched column.
-The letters have no title, so when `--letters` succeeds without `--column` on a file of several
-columns, one line on standard error names it:
-
-    sidewinder: stitched 'sales'; choose another with --column
-
-A column has one decimal mark, and a cell that's no number under it leaves a dent. The usual mark is a
-comma where semicolons separate the cells, and otherwise a point. The other mark is guessed if it
-makes numbers of more cells. But if some cell is then a different number under each, as 1,200 is, the
-file is refused with that cell's row. Say which you mean with `--decimal point` or `--decimal comma`.
-
-A cell isn't a number, in the guesses either, if two of its digits are parted by a line break, a tab or
-more than one space. It's still shown on one line, so 120 over 130 is `120 130`. One space of any kind
-groups digits, as in `1 250`, and any spaces may stand at a cell's ends or beside its symbol.
-
-`--out` replaces a file only if it's empty or looks like this tool's own output, and never if it's the
-input. A picture begins with `<svg`. In letters, the first line has only J, O, W, Z and `_`, and each
-later one begins with O, W, Z or `_` and a space. Any other file is left as it was, and the tool exits
-with 2, so remove it or choose another name.
+This command shows you what's odd in a column of numbers. It reads a CSV file, and draws one column as
+an embroidered dune, which it saves as an SVG picture. A sidewinder crosses the dune and prints one
+track for each row, with a stem as long as the value. An ordinary value leaves a J. At an odd one the
+snake has a mishap, and leaves another mark:
 
 | Mark | Cause |
 |-|-|
@@ -47,10 +13,49 @@ with 2, so remove it or choose another name.
 | Z | The value is one of three or more equal ones in a row. |
 | J | None of those. |
 
-The first line that fits wins, and a dent ends a trend or a repeat. A gold knot marks each stem's
-tip. Past about a month of rows, the tracks wrap onto further ridges. A row takes about 1 KB of SVG
-and a mishap 4 KB, and 100,000 rows take a few seconds. Empty columns take no longer than it takes to
-read their commas.
+The first line of the table that fits wins, and a dent ends a trend or a repeat. The picture's border
+explains each mishap, and the snake lies at the far end with a bandage for each.
+
+## Running it
+The file examples/sales.csv has a year of sales:
+
+    month,sales
+    Jan,110
+    Feb,135
+    Mar,150
+    Apr,170
+    May,170
+    Jun,170
+    Jul,195
+    Aug,420
+    Sep,160
+    Oct,
+    Nov,-60
+    Dec,125
+
+From this folder, build the tool and make the picture. Then open tmp/sales.svg in a browser.
+
+    stet build
+    tmp/main examples/sales.csv -o tmp/sales.svg
+
+A gold knot marks each stem's tip, and negative values hang below the ridge. Past about a month of
+rows, the tracks wrap onto further ridges.
+
+With `--letters`, the tool writes the same marks as text, with `_` for a dent, and then their causes:
+
+    $ tmp/main examples/sales.csv --column sales --letters
+    JJJZZZJOW_OJ
+    Z Apr (row 5): Dozed off: it's 170 for 3 rows running, Apr to Jun.
+    Z May (row 6): Dozed off: it's 170 for 3 rows running, Apr to Jun.
+    Z Jun (row 7): Dozed off: it's 170 for 3 rows running, Apr to Jun.
+    O Aug (row 9): Startled by 420: anything over 230 is an outlier here.
+    W Sep (row 10): Skidded down to 160, after climbing from 110 (Jan) to 420.
+    _ Oct (row 11): Fell flat on its face: the value is missing.
+    O Nov (row 12): Startled by -60: anything under 70 is an outlier here.
+
+Without a file it reads standard input, and without `-o` it prints, so it also works in a pipe. It
+exits with 1 for data that it can't stitch, with 2 for a wrong option or a file that it can't read or
+won't replace, and with 3 if it can't write.
 
 ## By day, week, month, quarter or year
 For an export with a row for each order, `--by` stitches one total for each period:
@@ -62,7 +67,7 @@ For an export with a row for each order, `--by` stitches one total for each peri
     O 2026-08 (1 row): Startled by 40: anything under 278.15625 is an outlier here.
 
 The rows may come in any order. Every period from the earliest date's to the latest's has a track, and
-the table above applies with periods in place of rows. A period leaves a dent if it has no rows, or if
+the table of marks applies with periods in place of rows. A period leaves a dent if it has no rows, or if
 one of them has no number. Weeks are ISO weeks, which start on Monday, so 1 January 2027 is in
 `2026-W53`.
 
@@ -94,6 +99,37 @@ Any other label, such as an empty one, `Total`, `2026-03-09 Total` or `2026-03-0
 file, and so do more than 10,000 periods. The tool then says which row to look at, writes nothing and
 exits with 1.
 
+## How it reads your file
+The tool guesses the separator, the header, the column, the labels and the decimal mark. The options
+`--separator`, `--header`, `--column`, `--label` and `--decimal` override those guesses, as `--help`
+explains. NOTES.md has the finer rules.
+
+The column that `--label` names is never guessed to be the values, though `--column` may name it. If no
+other column is mostly numbers, the file is refused. The picture's title names the stitched column.
+The letters have no title, so when `--letters` succeeds without `--column` on a file of several
+columns, one line on standard error names it:
+
+    sidewinder: stitched 'sales'; choose another with --column
+
+Without `--separator`, a file that has commas and would be split at them is refused if every row also
+has a semicolon outside quotes, as `0,5;1,25` does. So is one with a tab in every row, or a bar. The
+header counts as a row, and blank lines don't. Say which you mean, as with `--separator semicolon`.
+
+A column has one decimal mark, and a cell that's no number under it leaves a dent. The usual mark is a
+comma where semicolons separate the cells, and otherwise a point. The other mark is guessed if it
+makes numbers of more cells. But if some cell is then a different number under each, as 1,200 is, the
+file is refused with that cell's row. Say which you mean with `--decimal point` or `--decimal comma`.
+
+A cell isn't a number, in the guesses either, if two of its digits are parted by a line break, a tab or
+more than one space. It's still shown on one line, so 120 over 130 is `120 130`. One space of any kind
+groups digits, as in `1 250`, and any spaces may stand at a cell's ends or beside its symbol.
+
+## What it saves over
+`--out`, or `-o`, replaces a file only if it's empty or looks like this tool's own output, and never if
+it's the input. A picture begins with `<svg`. In letters, the first line has only J, O, W, Z and `_`,
+and each later one begins with O, W, Z or `_` and a space. Any other file is left as it was, and the
+tool exits with 2, so remove it or choose another name.
+
 ## Limits
 The separator and the column are still guesses, so look at the title, or at the line beside the
 letters. These files are stitched, though perhaps not as you meant:
@@ -119,7 +155,12 @@ name. Give `--header no` to have it leave a dent. With `--by`, a date beside it 
 - A first or last period that the export cuts short may trip the snake, as August does above, since
   its total is of fewer days. Export whole periods, or remove those rows.
 
+A row takes about 1 KB of SVG and a mishap 4 KB, and 100,000 rows take a few seconds. Empty columns
+take no longer than it takes to read their commas.
+
 ## What's proved
+`stet prove` checks the proofs, which hold for every input, and `stet test --scripts` runs the tests.
+
 The proofs are about the numbers and dates that the tool has read. Finding those in your file is only
 tested, so a wrong guess at the separator, header or column can stitch the wrong numbers with no
 warning. Drawing the SVG and wording the notes are only tested too.
@@ -167,21 +208,30 @@ That those checks give the right answers is only tested. Anyone's picture passes
 All of the proofs assume that Stet's libraries, such as `big` for exact numbers, keep their own claims.
 
 ## What's only tested
-- Reading the options, the CSV and its numbers, the guesses, and the exit codes.
-- That commas are refused just when every row has another separator, that digits which are kept apart
-  are never one number, and that a date followed by words alone is refused.
-- The line that names a guessed column, and that empty columns don't slow the guesses.
-- Reading the dates, pairing each with its row's number, how a period's label and value are written,
-  and which rows a refusal names. test/periods.py compares whole answers with a model's.
-- That `--zeros` gives a whole file the same letters and stems as rows of 0 typed into it would.
-- That the checks before a save recognize the input under another name or as standard input, and
-  refuse a file that doesn't look like the tool's own output.
-- The wording of the notes, and that the border shows all of each one, clear of the others.
-- That the SVG has each stem, foot and bandage, that each track starts on its ridge, that no track's
-  stitches reach another's, and that all of it is inside the frame. Text beyond ASCII is held to
-  its room by SVG's `textLength`, so a viewer that ignores that may draw it wider.
-- That the SVG is well formed, whatever the file holds.
+Tests check the following, and no proof does:
+- The options, the CSV and its numbers are read as described, and the guesses and exit codes are right.
+- Commas are refused just when every row has another separator. Digits that are kept apart are never
+  one number, and a date followed by words alone is refused.
+- A line beside the letters names a guessed column, and empty columns don't slow the guesses.
+- Each date is read right and paired with its row's number, a period's label and value are written
+  right, and a refusal names the right rows. test/periods.py compares whole answers with a model's.
+- `--zeros` gives a whole file the same letters and stems as rows of 0 typed into it would.
+- The checks before a save recognize the input under another name or as standard input, and refuse a
+  file that doesn't look like the tool's own output.
+- The notes are worded right, and the border shows all of each one, clear of the others.
+- The SVG has each stem, foot and bandage. Each track starts on its ridge, no track's stitches reach
+  another's, and all of it is inside the frame. Text beyond ASCII is held to its room by SVG's
+  `textLength`, so a viewer that ignores that may draw it wider.
+- The SVG is well formed, whatever the file holds.
 
 ## What's checked as it runs
 Outside the choice of letters, the indexes and sums that the compiler couldn't prove safe are checked
 at run time. If one failed, the tool would exit with 101 before it saved anything.
+
+## Finding your way in the code
+src/main.stet reads the options, and then takes four steps. Each module's tests are beside it.
+1. `column` reads the file. It calls `separators`, `records`, `picking`, `numbers` and `trail` in that
+   order, and `problems` words its refusals.
+2. `story` tells what happened, with the letters that `accidents` chooses.
+3. `picture` draws the story, from `banner`, `dune` and `sampler`.
+4. `replacing` decides whether the result may be saved.

@@ -740,13 +740,26 @@ test "whatever the tool saves, it can replace" (rows: List<(Text, i8?)>) with sc
 // ---- README.md's examples ----
 
 const readme: Str = embed "../README.md"
+const year_of_sales: Str = embed "../examples/sales.csv"
 const orders: Str = embed "../examples/orders.csv"
+
+fn readme_shows(text: Str) -> Bool {
+  readme.contains(text.lines().map(line => "    {line}\n").join(""))
+}
+
+test "README.md's year of sales is stitched as it says" with scenarios {
+  expect readme_shows(year_of_sales)
+  with_tool(() => {
+    printed = run_command("--column sales --letters", input: year_of_sales).stdout
+    expect printed.starts_with("JJJZZZJOW_OJ\n") and readme_shows(printed)
+  })
+}
 
 test "README.md's export is stitched as it says" with scenarios {
   (option, letters) = each(("", "JJJ_JJ_O"), ("--zeros", "JJJ_JJJJ"))
   with_tool(() => {
     printed = run_command("--column amount --by month --letters {option}", input: orders).stdout
     expect printed.starts_with("{letters}\n")
-    expect readme.contains(printed.lines().map(line => "    {line}\n").join(""))
+    expect readme_shows(printed)
   })
 }
