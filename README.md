@@ -67,8 +67,8 @@ For an export with a row for each order, `--by` stitches one total for each peri
     O 2026-08 (1 row): Startled by 40: anything under 278.15625 is an outlier here.
 
 The rows may come in any order. Every period from the earliest date's to the latest's has a track, and
-the table of marks applies with periods in place of rows. A period leaves a dent if it has no rows, or if
-one of them has no number. Weeks are ISO weeks, which start on Monday, so 1 January 2027 is in
+the table of marks applies with periods in place of rows. A period leaves a dent if it has no rows, or
+if one of them has no number. Weeks are ISO weeks, which start on Monday, so 1 January 2027 is in
 `2026-W53`.
 
 Totals are exact. For readings such as temperatures, `--average` gives the mean instead, to two more
@@ -131,6 +131,8 @@ and each later one begins with O, W, Z or `_` and a space. Any other file is lef
 tool exits with 2, so remove it or choose another name.
 
 ## Limits
+
+### Files that it misreads
 The separator and the column are still guesses, so look at the title, or at the line beside the
 letters. These files are stitched, though perhaps not as you meant:
 
@@ -138,25 +140,44 @@ letters. These files are stitched, though perhaps not as you meant:
 |-|-|-|
 | An unquoted `Jan,1,200,` under `month,sales,note` | The sales are 1, and the note is 200. | Quote it as `"1,200"`, or write `1200`. |
 | A lone column of `1,5` and `2,5`, with no header | It's two columns, and both values are 5. | `--separator semicolon` |
+| A lone column of `70,5` and `99,4` under `Weight, kg` | The header's comma splits it too, so the values are 5 and 4. | `--separator semicolon` |
 | Semicolons, tabs or bars that some row lacks, with commas in the header too | It may be split at its commas. | `--separator` |
 | Other numbers before yours, as under `date,invoice,amount` | The invoice numbers are stitched. | `--column amount` |
 | Two numbers with one space between them, such as `3 900` | It's one number, 3900. | Put a separator between them. |
 | A header of numbers, such as `shop,2026` | It's a row of data. | `--header yes` |
 | A blank first or last line in a one-column file | It's skipped, and leaves no dent. | Write `NA` or `""` on that line. |
+| A one-column file whose lines all end in CR CR LF | A blank line follows each row, so every other track is a dent. | Save it with LF or CR LF. |
+| Two lone quotes, such as ditto marks | They're the ends of one cell, which swallows the rows between them. | Write out what they stand for. |
+| Different units, such as `50¢` among amounts such as `$2` | The units are dropped, so 50 is an outlier. | Use one unit, as in `$0.50`. |
+| `50 kr`, `R$ 50`, `₹1,20,000`, `5-`, or `-5` after an unseen U+200E | They aren't numbers, so they leave dents, or another column is guessed. | Export plain numbers. |
 | A column in which every cell fits both decimal marks, such as `1.200` and `950` | It has the usual mark, so with commas or tabs between the cells, 1.200 is 1.2. | `--decimal comma` or `--decimal point` |
 
 With no header, a first value that's an unknown word, such as `#SPILL!`, is taken for the column's
 name. Give `--header no` to have it leave a dent. With `--by`, a date beside it is enough.
 
-`--by` has three limits of its own:
+### What counts as odd
+One pair of outlier limits serves the whole column. So a value that's odd only for its season, or for
+its place in steady growth, may be a J.
+
+### With `--by`
 - A subtotal whose label has a time or any other digit after its date, as `2026-03-09 0:00 Total` does,
   still counts as an order. Remove the subtotals.
 - A two-digit year, as in `3/9/26`, is refused. Export the dates with all four digits.
 - A first or last period that the export cuts short may trip the snake, as August does above, since
   its total is of fewer days. Export whole periods, or remove those rows.
+- With `--zeros`, if over three quarters of the periods are quiet, with no rows, any total but 0 is an O.
+  A longer period helps.
 
+### Saving
+`--out` replaces anyone's file that begins with `<svg`, even a drawing of your own, or one of this
+tool's that you've edited. Keep those under another name.
+
+### Size and speed
 A row takes about 1 KB of SVG and a mishap 4 KB, and 100,000 rows take a few seconds. Empty columns
 take no longer than it takes to read their commas.
+
+Every Z's note repeats the first and last labels of its run, so a very long label can make a huge
+picture.
 
 ## What's proved
 `stet prove` checks the proofs, which hold for every input, and `stet test --scripts` runs the tests.

@@ -91,6 +91,10 @@ test "each of README.md's limits is as it says, and so is the way around it" {
   expect summary("1,5\n2,5\n") == "Column 2: 1=5 2=5"
   expect summary("1,5\n2,5\n", Choices { separator: :semicolon }) == "Column 1: row 1=1,5 row 2=2,5"
 
+  weights = "Weight, kg\n70,5\n99,4\n"
+  expect summary(weights) == "kg: 70=5 99=4"
+  expect summary(weights, Choices { separator: :semicolon }) == "Weight, kg: row 2=70,5 row 3=99,4"
+
   short_row = "Time, s;Voltage, V\n0,5;1,25\n1,5\n"
   expect summary(short_row) == "s;Voltage: 0=5;1 1=5"
   expect summary(short_row, Choices { separator: :semicolon }) == "Voltage, V: 0,5=1,25 1,5="
@@ -112,6 +116,13 @@ test "each of README.md's limits is as it says, and so is the way around it" {
   expect summary("\n1\n\n") == "Column 1: row 2=1"
   expect summary("NA\n1\n\"\"\n") == "Column 1: row 1=NA row 2=1 row 3="
   expect summary("\"\"\n1\nNA\n") == "Column 1: row 1= row 2=1 row 3=NA"
+
+  expect summary("5\r\r\n6\r\r\n") == "Column 1: row 1=5 row 2= row 3=6"
+  expect summary("k,v,note\na,1,\"\nb,2,\"\nc,3,x\n") == "v: a=1 c=3"
+
+  foreign = "k,v,staff\na,\"{each("50 kr", "R$ 50", "₹1,20,000", "5-", "\u{200e}-5")}\",3\n"
+  expect summary(foreign) == "staff: a=3"
+  expect read(foreign, Choices { values: "v" }).series.values[0] is none
 
   either = "k,v\na,1.200\nb,950\n"
   expect read(either, Choices {}).series.mark == :point

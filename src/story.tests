@@ -55,3 +55,18 @@ test "a total is written plainly, with the column's decimal mark" {
   expect lines_by(:month, file + "2026-02;1\n2026-03;1\n2026-04;1\n2026-05;1\n")[1]
     == "O 2026-01 (1001 rows): Startled by 1000250,5: anything over 1 is an outlier here."
 }
+
+fn letters_of(file: Str, choices: Choices = Choices {}) -> Text {
+  story_of(file, choices).lines()[0]
+}
+
+test "what's odd has the limits that README.md gives" {
+  expect letters_of("$2\n$3\n50¢\n$2\n$3\n") == "JJOJJ"
+  expect letters_of("$2\n$3\n$0.50\n$1\n$3\n") == "JJJJJ"
+  expect letters_of("10\n20\n95\n40\n50\n60\n70\n80\n90\n100\n") == "JJJJJJJJJJ"
+
+  quiet = "2026-03-01,5\n2026-03-10,6\n"
+  (unit, letters): (periods.Unit, Text) = each((:day, "OZZZZZZZZO"), (:week, "JJJ"))
+  expect letters_of(quiet, Choices { grouping: Grouping { unit, summary: :total_or_zero } })
+    == letters
+}
