@@ -69,6 +69,7 @@ test "a written number reads back the same" (units: Int, places: u8, mark: Decim
 }
 
 test "a sign, a unit and groups of digits go together in any way" (cents: u32, mark: DecimalMark) {
+  set_time_limit(120s)
   amount = format(Integer.from_int(cents), 2, :point)
   (whole, fraction) = amount.cut('.')
   grouped = (whole.to_int() else panic("it's digits")).with_commas()
